@@ -1,0 +1,24 @@
+# Notes
+
+## Open questions about the spec
+- **Is a hung check rerun?** The spec's rules rerun only a rejection, but its advice speaks of a
+  hung attempt's rerun. So a hang is rerun too, which shows its owners whether it repeats. No later
+  pass makes up for it: one timeout or crash in any attempt blocks the release.
+- **Do reruns stop at the first pass?** The spec says "rerun a configured number of times", so they
+  don't. A check that passes a rerun and hangs in the next one blocks the release.
+- **What tells a rejection from a crash?** Exit code 0 passes and 1 rejects. Any other code, a
+  signal, or a command that can't start is a crash, and is never rerun. A check that dies with code
+  1, as Python does at an exception, can't be told from one that rejects.
+- **Can a team that isn't required block the release?** The spec says that a timeout or a crash
+  blocks it, but also speaks of required teams. Here only a required team blocks it, and a team is
+  required unless it says otherwise.
+- **How is a flaky check reported to its owners?** The spec names no channel. The verdict and the
+  log name the owners, and the registry may give a command that delivers the news.
+
+## Rules that must always hold
+1. A batch is released only when every required team ends as passed or flaky.
+2. A timeout or a crash never counts as a pass, and a required team's blocks the release.
+3. A team is flaky only if its attempts include at least one pass and at least one rejection.
+4. A rerun starts only after the earlier attempt's whole process group has exited or been killed.
+5. The verdict lists each registered team exactly once, with the output of every attempt.
+6. Every check starts at once, and a hung one is killed at its own team's time limit.
