@@ -1,0 +1,92 @@
+// The rules of the gate: what an attempt's ending means, when a check is rerun, and what its
+// attempts add up to.
+
+// How one attempt's command ended.
+pub type Ending =
+  | exited(Int)
+  | killed_by_signal(Int)
+  | not_started(reason: Text)
+  | timed_out
+  | interrupted  // The runner was told to stop.
+
+// What became of an attempt's process group. It's `killed` if the runner had to end any process in
+// it, and `still_running` if the group wasn't seen to end even then.
+pub type Group = exited | killed | still_running
+
+pub data Attempt { ending: Ending, group: Group, duration: Duration }
+
+pub type Outcome = passed | rejected | timed_out | crashed | interrupted
+
+pub table Verdict | accepts_batch: Bool {
+  passed          | true
+  flaky           | true
+  rejected        | false
+  timed_out       | false
+  crashed         | false
+  interrupted     | false
+}
+
+pub fn Attempt.outcome(self) -> Outcome {
+  claim (result is :passed) == (@ending is :exited(0))
+  claim (result is :rejected) == (@ending is :exited(1))
+
+  match @ending {
+    :exited(0) => :passed
+    :exited(1) => :rejected
+    :exited(_) | :killed_by_signal(_) | :not_started(_) => :crashed
+    :timed_out => :timed_out
+    :interrupted => :interrupted
+  }
+}
+
+// Whether a check gets another attempt after these.
+pub fn needs_rerun(attempts: [Attempt], reruns: Size) -> Bool {
+  require attempts.size > 0
+
+  // A check never runs beside its earlier attempt, or more often than it's configured to.
+  claim if result { attempts[attempts.size - 1].group is not :still_running }
+  claim if result { attempts.size <= reruns }
+
+  // A check that rejects gets all of its reruns, as long as they end with an answer.
+  claim if attempts[0].ending is :exited(1)
+      and attempts.size <= reruns
+      and attempts.all(each => each.ending is :exited(0 | 1) and each.group is not :still_running) {
+    result
+  }
+
+  latest = attempts[attempts.size - 1]
+
+  // A crash may be the end of the process that tracks the group, which leaves the rest unwatched.
+  if latest.group is :still_running or latest.outcome() is :crashed | :interrupted { return false }
+  attempts[0].outcome() is :rejected | :timed_out and attempts.size <= reruns
+}
+
+// Whether the check ran to its end and said yes or no, in each of at least one attempt.
+pub spec fn always_answered(attempts: [Attempt]) -> Bool {
+  attempts.size > 0 and every attempt in attempts { attempt.ending is :exited(0 | 1) }
+}
+
+pub spec fn ever_passed(attempts: [Attempt]) -> Bool {
+  any attempt in attempts { attempt.ending is :exited(0) }
+}
+
+pub spec fn ever_rejected(attempts: [Attempt]) -> Bool {
+  any attempt in attempts { attempt.ending is :exited(1) }
+}
+
+pub fn verdict_of(attempts: [Attempt]) -> Verdict {
+  claim (result is :passed) == (always_answered(attempts) and not ever_rejected(attempts))
+  claim (result is :rejected) == (always_answered(attempts) and not ever_passed(attempts))
+  claim (result is :flaky)
+    == (always_answered(attempts) and ever_passed(attempts) and ever_rejected(attempts))
+
+  if attempts.is_empty() or has_outcome(attempts, :interrupted) { return :interrupted }
+  if has_outcome(attempts, :crashed) { return :crashed }
+  if has_outcome(attempts, :timed_out) { return :timed_out }
+  if not has_outcome(attempts, :rejected) { return :passed }
+  if has_outcome(attempts, :passed) { :flaky } else { :rejected }
+}
+
+fn has_outcome(attempts: [Attempt], outcome: Outcome) -> Bool {
+  attempts.any(attempt => attempt.outcome() == outcome)
+}
