@@ -1,0 +1,61 @@
+// The registry: the JSON file that lists the consumer teams and their checks.
+import json { Json }
+import time
+
+// A name is part of its team's file names, and is printed as it is.
+pub type TeamName = Text where is_team_name(it), "must be lower-case letters, digits, - or _"
+
+// A program and its arguments.
+pub type CommandLine = List<Text> where it.size > 0 and not it[0].is_empty(), "must name a program"
+
+pub type TimeLimit = time.Seconds where it > 0s, "must be more than 0"
+
+pub data Team is Json {
+  name: TeamName,
+  owners: List<Text> where it.size > 0, "must name at least one owner",
+  command: CommandLine,
+  timeout_seconds: TimeLimit,
+  required: Bool = true,
+}
+
+pub data Registry is Json { reruns: Size, teams: List<Team> }
+
+pub type Invalid = malformed(json.Error) | no_teams | repeated_name(Text)
+
+pub Invalid is Shown {
+  fn text(self) -> LogLine {
+    match self {
+      :malformed(problem) => "{problem}"
+      :no_teams => "no team is registered"
+      :repeated_name(name) => "the team {name} is registered twice"
+    }
+  }
+}
+
+fn is_team_name(name: Str) -> Bool {
+  not name.is_empty() and name.bytes.all(byte => byte is 'a'..='z' | '0'..='9' | '-' | '_')
+}
+
+pub spec fn has_distinct_names(teams: [Team]) -> Bool {
+  every later in 0..teams.size {
+    every earlier in 0..later { teams[earlier].name != teams[later].name }
+  }
+}
+
+// Unknown fields are refused, so that a misspelled one can't go unnoticed.
+pub fn parse(source: [u8]) -> Registry {
+  claim if succeeds { result.teams.size > 0 and has_distinct_names(result.teams) }
+
+  registry = json.decode_strict<Registry>(source) catch e { fail Invalid.malformed(e) }
+
+  // With no teams, every batch would be released unchecked.
+  if registry.teams.is_empty() { fail Invalid.no_teams }
+
+  for index, team in registry.teams {
+    if registry.teams[..index].any(earlier => earlier.name == team.name) {
+      fail Invalid.repeated_name(team.name)
+    }
+  }
+
+  registry
+}
