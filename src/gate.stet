@@ -1,0 +1,27 @@
+// The decision to release or hold a batch.
+import ./registry { Team }
+import ./verdicts { Attempt, Verdict, always_answered, ever_passed, verdict_of }
+
+// A team, and the attempts of its check that have ended, oldest first.
+pub data TeamRun { team: Team, attempts: List<Attempt> = [] }
+
+pub type Decision = release | hold
+
+pub fn TeamRun.verdict(self) -> Verdict { verdict_of(@attempts) }
+
+pub fn TeamRun.blocks_release(self) -> Bool { @team.required and not @verdict().accepts_batch }
+
+pub fn decide(runs: [TeamRun]) -> Decision {
+  claim (result is :release) == every run in runs {
+    if run.team.required { run.verdict() is :passed | :flaky }
+  }
+
+  // No batch reaches a required team whose check never passed it, or ever hung or crashed on it.
+  claim if result is :release {
+    every run in runs {
+      if run.team.required { ever_passed(run.attempts) and always_answered(run.attempts) }
+    }
+  }
+
+  if runs.any(run => run.blocks_release()) { :hold } else { :release }
+}
