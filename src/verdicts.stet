@@ -7,7 +7,8 @@ pub type Ending =
   | killed_by_signal(Int)
   | not_started(reason: Text)
   | timed_out
-  | interrupted  // The runner was told to stop.
+  | needed_terminal  // It was stopped when it asked for a password or other input.
+  | interrupted      // The runner was told to stop.
 
 // What became of an attempt's process group. It's `killed` if the runner had to end any process in
 // it, and `still_running` if the group wasn't seen to end even then.
@@ -33,7 +34,7 @@ pub fn Attempt.outcome(self) -> Outcome {
   match @ending {
     :exited(0) => :passed
     :exited(1) => :rejected
-    :exited(_) | :killed_by_signal(_) | :not_started(_) => :crashed
+    :exited(_) | :killed_by_signal(_) | :not_started(_) | :needed_terminal => :crashed
     :timed_out => :timed_out
     :interrupted => :interrupted
   }

@@ -1,0 +1,20 @@
+// The folder that holds one run's results.
+import io
+import ./registry { TeamName }
+
+pub type Results { folder: io.Folder, lock: io.Lock }
+
+// The folder has to be new or empty, so that nothing from another run is taken for this one's.
+pub fn Results.create(path: Path) -> Results {
+  folder = io.Folder.open_or_create(path)
+  lock = folder.lock(wait: 0s)
+  if not folder.list_names().is_empty() { fail io.error(path, :not_empty) }
+  Results { folder, lock }
+}
+
+// Attempts are numbered from 1.
+pub fn output_name(team: TeamName, attempt_number: Int) -> Text { "{team}.{attempt_number}.log" }
+
+pub fn Results.create_output(self, team: TeamName, attempt_number: Int) -> io.File {
+  @folder.create_new(output_name(team, attempt_number), replacing: none)
+}

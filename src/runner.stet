@@ -1,0 +1,56 @@
+// The event loop that runs every team's check at once.
+import children { Children }
+import exec
+import io
+import ./gate { TeamRun }
+import ./processes
+import ./registry { Registry }
+import ./results { Results }
+
+// An attempt that hasn't ended. The runner copies its output to the file. If the check wrote there
+// itself, a script's `> /dev/stderr` would truncate it.
+type Running { output: io.File, started: MonotonicTime }
+
+// A team is known by its position in `runs`, and has at most one attempt running.
+type Runner {
+  batch: Str,
+  results: read Results,
+  runs: List<TeamRun>,
+  checks: Children<Int> = Children.new(0),
+  running: Map<Int, Running> = Map(),
+}
+
+// Returns once every check has ended, with the teams in the registry's order.
+pub fn run_checks(registered: Registry, batch: Str, results: Results) -> List<TeamRun> {
+  var runner = Runner { batch, results, runs: registered.teams.map(team => TeamRun { team }) }
+  for index in 0..runner.runs.size { runner.start_attempt(index) }
+  while not runner.checks.is_empty() { runner.handle_events() }
+  runner.runs
+}
+
+fn Runner.start_attempt(edit self, index: Int) {
+  TeamRun { team, attempts } = @runs[index]
+  output = @results.create_output(team.name, attempts.size + 1)
+  @running[index] = Running { output, started: Clock.monotonic() }
+  child = processes.start(team.command, [@batch])
+  stop = exec.StopOptions { grace: processes.grace }
+  if not @checks.add(index, child, team.timeout_seconds, stop) {
+    panic("a team's earlier attempt has ended before its next one starts")
+  }
+}
+
+fn Runner.handle_events(edit self) {
+  @checks.wait()
+  while @checks.next() is some(event) {
+    match event {
+      :output(index, bytes) | :error(index, bytes) => @running[index].output.add(bytes)
+      :exited(index, run) => @finish_attempt(index, run)
+      :writable(_) => panic("a check is sent no input")
+    }
+  }
+}
+
+fn Runner.finish_attempt(edit self, index: Int, run: exec.RunResult) {
+  running = @running.swap_remove(index) else panic("an attempt ends once, after it has started")
+  @runs[index].attempts.push(processes.attempt_of(run, Clock.monotonic() - running.started))
+}
