@@ -92,3 +92,32 @@ test "of two runs that are given one folder, only one uses it" with scenarios {
     expect read_file("out/ads.1.log") == "fine\n"
   })
 }
+
+test "reruns tell a flaky check from a real rejection" with scenarios {
+  with_registry(Registry { reruns: 2, teams: [team("a"), team("b"), team("c")] }, () => {
+    Exec.register("a", passes)
+    Exec.register("b", rejects)
+    Exec.register("c", passes)
+    Exec.register_once("c", rejects)
+    expect run_command(arguments).stdout == """
+      a  required  passed    (passed)
+      b  required  rejected  (rejected, rejected, rejected)
+      c  required  flaky     (rejected, passed, passed)
+      hold: blocked by b
+
+      """
+    expect read_file("out/c.1.log") == "a column is missing\n"
+    expect read_file("out/c.2.log") == "fine\n"
+  })
+}
+
+test "a rerun doesn't wait for another team's check" with scenarios {
+  with_registry(Registry { reruns: 2, teams: [team("quick"), team("slow")] }, () => {
+    Exec.register("quick", passes)
+    Exec.register_once("quick", rejects)
+    Exec.register("slow", Script { steps: [:sleep(50s)] })
+    started = Clock.monotonic()
+    expect run_command(arguments).exit_code == 0
+    expect Clock.monotonic() - started < 51s
+  })
+}

@@ -6,6 +6,7 @@ import ./gate { TeamRun }
 import ./processes
 import ./registry { Registry }
 import ./results { Results }
+import ./verdicts
 
 // An attempt that hasn't ended. The runner copies its output to the file. If the check wrote there
 // itself, a script's `> /dev/stderr` would truncate it.
@@ -14,6 +15,7 @@ type Running { output: io.File, started: MonotonicTime }
 // A team is known by its position in `runs`, and has at most one attempt running.
 type Runner {
   batch: Str,
+  reruns: Size,
   results: read Results,
   runs: List<TeamRun>,
   checks: Children<Int> = Children.new(0),
@@ -22,7 +24,8 @@ type Runner {
 
 // Returns once every check has ended, with the teams in the registry's order.
 pub fn run_checks(registered: Registry, batch: Str, results: Results) -> List<TeamRun> {
-  var runner = Runner { batch, results, runs: registered.teams.map(team => TeamRun { team }) }
+  runs = registered.teams.map(team => TeamRun { team })
+  var runner = Runner { batch, reruns: registered.reruns, results, runs }
   for index in 0..runner.runs.size { runner.start_attempt(index) }
   while not runner.checks.is_empty() { runner.handle_events() }
   runner.runs
@@ -50,7 +53,9 @@ fn Runner.handle_events(edit self) {
   }
 }
 
+// This is the only place where a rerun starts, and it's reached once the whole group has ended.
 fn Runner.finish_attempt(edit self, index: Int, run: exec.RunResult) {
   running = @running.swap_remove(index) else panic("an attempt ends once, after it has started")
   @runs[index].attempts.push(processes.attempt_of(run, Clock.monotonic() - running.started))
+  if verdicts.needs_rerun(@runs[index].attempts, @reruns) { @start_attempt(index) }
 }

@@ -1,0 +1,51 @@
+// These tests look at the calls that the runner makes to start and kill processes.
+import exec { FakeExec, FakeStreams, Script, Scripts }
+import system { FakeDisk, FakeLog }
+import ./registry { Team }
+
+with Exec, Scripts = FakeExec.new(),
+  Net = FakeStreams.new(),
+  Fs, Disk, FileInfo, FileControl = FakeDisk.new(),
+  Log = FakeLog.new()
+
+const hangs = Script { steps: [:sleep(24h)], ignores_signals: true }
+
+fn run_one_team(reruns: Size) -> TeamRun {
+  team = Team { name: "ads", owners: ["ann"], command: ["check"], timeout_seconds: 1m }
+  run_checks(Registry { reruns, teams: [team] }, "batch", Results.create("out"))[0]
+}
+
+test "a hung attempt's group is killed, and has ended, before its rerun starts" {
+  Exec.register("check", hangs)
+  run = run_one_team(reruns: 2)
+  expect run.attempts.map(attempt => (attempt.ending, attempt.group))
+    == List.filled(3, (:timed_out, :killed))
+  expect Exec.spawn.calls.size == 3
+  expect Exec.start_settings.all(options => options.group is :tree(_))
+
+  // A test can't see what a spawn returned, so each attempt is marked by the request for its
+  // output.
+  expect Exec.stream(of: :output) called
+  expect before Exec.spawn(_, _) {
+    after Exec.stream(_, _) returned _ {
+      Exec.signal(kind: :kill, group: true) returned :done and Exec.wait returned :killed(9)
+    }
+  }
+}
+
+test "a pass after a hang still blocks the release" {
+  Exec.register("check", Script {})
+  Exec.register_once("check", hangs)
+  run = run_one_team(reruns: 1)
+  expect run.attempts.map(attempt => attempt.outcome()) == [:timed_out, :passed]
+  expect run.blocks_release()
+}
+
+test "a group that survives being killed isn't rerun" {
+  Exec.register("check", hangs)
+  for _ in 0..3 { Exec.signal.answer_next(:done) }  // SIGTERM, SIGCONT and SIGKILL do nothing.
+  run = run_one_team(reruns: 2)
+  expect run.attempts.map(attempt => (attempt.ending, attempt.group))
+    == [(:timed_out, :still_running)]
+  expect Exec.spawn.calls.size == 1
+}
