@@ -121,3 +121,16 @@ test "a rerun doesn't wait for another team's check" with scenarios {
     expect Clock.monotonic() - started < 51s
   })
 }
+
+test "each attempt's outcome is logged, and so is each group that was killed" with scenarios {
+  with_registry(Registry { reruns: 2, teams: [team("ads")] }, () => {
+    for script in [rejects, hangs, crashes] { Exec.register_once("ads", script) }
+    expect run_command(arguments).stderr == """
+      info: an attempt ended team="ads" attempt=1 outcome=rejected reason="exited with 1"
+      warn: killed a process group team="ads" attempt=2
+      info: an attempt ended team="ads" attempt=2 outcome=timed_out reason="ran past its time limit"
+      info: an attempt ended team="ads" attempt=3 outcome=crashed reason="exited with 139"
+
+      """
+  })
+}

@@ -2,11 +2,12 @@
 import children { Children }
 import exec
 import io
+import logging
 import ./gate { TeamRun }
 import ./processes
 import ./registry { Registry }
 import ./results { Results }
-import ./verdicts
+import ./verdicts { Attempt }
 
 // An attempt that hasn't ended. The runner copies its output to the file. If the check wrote there
 // itself, a script's `> /dev/stderr` would truncate it.
@@ -56,6 +57,23 @@ fn Runner.handle_events(edit self) {
 // This is the only place where a rerun starts, and it's reached once the whole group has ended.
 fn Runner.finish_attempt(edit self, index: Int, run: exec.RunResult) {
   running = @running.swap_remove(index) else panic("an attempt ends once, after it has started")
-  @runs[index].attempts.push(processes.attempt_of(run, Clock.monotonic() - running.started))
+  attempt = processes.attempt_of(run, Clock.monotonic() - running.started)
+  log_attempt(@runs[index].team.name, @runs[index].attempts.size + 1, attempt)
+  @runs[index].attempts.push(attempt)
   if verdicts.needs_rerun(@runs[index].attempts, @reruns) { @start_attempt(index) }
+}
+
+fn log_attempt(team: Str, number: Int, attempt: Attempt) {
+  which: List<(LogLine, LogLine)> = [("team", "{team}"), ("attempt", "{number}")]
+  match attempt.group {
+    :exited => {}
+    :killed => logging.warn("killed a process group", which)
+    :still_running => logging.error("a process group is still running after SIGKILL", which)
+  }
+
+  how: List<(LogLine, LogLine)> = [
+    ("outcome", "{attempt.outcome()}"),
+    ("reason", "{attempt.ending}"),
+  ]
+  logging.info("an attempt ended", which + how)
 }

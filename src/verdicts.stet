@@ -10,6 +10,19 @@ pub type Ending =
   | needed_terminal  // It was stopped when it asked for a password or other input.
   | interrupted      // The runner was told to stop.
 
+pub Ending is Shown {
+  fn text(self) -> Text {
+    match self {
+      :exited(code) => "exited with {code}"
+      :killed_by_signal(signal) => "killed by signal {signal}"
+      :not_started(reason) => "couldn't start: {reason}"
+      :timed_out => "ran past its time limit"
+      :needed_terminal => "asked for the terminal"
+      :interrupted => "the run was stopped"
+    }
+  }
+}
+
 // What became of an attempt's process group. It's `killed` if the runner had to end any process in
 // it, and `still_running` if the group wasn't seen to end even then.
 pub type Group = exited | killed | still_running
