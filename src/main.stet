@@ -3,9 +3,8 @@
 // Runs every registered team's check against a batch, and says whether to release or hold it.
 import cli
 import io
-import ./gate
 import ./registry { Registry }
-import ./report
+import ./report { Report }
 import ./results { Results }
 import ./runner
 
@@ -30,9 +29,10 @@ const exit_not_started: u8 = 2
 const exit_results_lost: u8 = 3
 
 fn judge_batch(registered: Registry, batch: Str, results: Results) -> u8 {
-  runs = runner.run_checks(registered, batch, results)
-  io.write_stdout(report.summary(runs))
-  if gate.decide(runs) is :release { exit_release } else { exit_hold }
+  report = Report(batch, runner.run_checks(registered, batch, results))
+  results.save_verdict(report.to_json())
+  io.write_stdout(report.summary())
+  if report.decision is :release { exit_release } else { exit_hold }
 }
 
 fn main() -> u8 {

@@ -1,6 +1,6 @@
 // These tests run the real main on a simulated machine, where each check plays a script. A team's
 // check is the program with the team's name.
-import exec { Script }
+import exec { Script, ScriptStep }
 import json
 import tasks
 import server/scenarios { CommandResult, read_file, run_command, write_file }
@@ -132,5 +132,72 @@ test "each attempt's outcome is logged, and so is each group that was killed" wi
       info: an attempt ended team="ads" attempt=3 outcome=crashed reason="exited with 139"
 
       """
+  })
+}
+
+fn saved_report() -> Report {
+  json.decode_strict<Report>(read_file("out/verdict.json") else panic("no verdict was saved"))
+}
+
+// What a check does in one attempt, and the outcome that this has to get.
+table Behavior | code: Int | run_time: Duration | outcome: Str {
+  pass         | 0         | 5s                 | "passed"
+  slow_pass    | 0         | 50s                | "passed"
+  reject       | 1         | 5s                 | "rejected"
+  slow_reject  | 1         | 50s                | "rejected"
+  crash        | 2         | 5s                 | "crashed"
+  hang         | 0         | 1h                 | "timed_out"
+}
+
+data Plan { required: Bool, behaviors: [Behavior; 3] }
+type Plans = List<Plan> where 1 <= it.size <= 4
+type Reruns = Int where 0 <= it <= 2
+
+fn expected_outcomes(plan: Plan, reruns: Int) -> List<Text> {
+  var outcomes = List<Text>()
+  for behavior in plan.behaviors[..reruns + 1] {
+    outcomes.push(behavior.outcome)
+    if outcomes == ["passed"] or behavior is :crash { break }
+  }
+
+  outcomes
+}
+
+fn expected_verdict(outcomes: [Text]) -> Text {
+  for failure in ["crashed", "timed_out"] {
+    if outcomes.has(failure) { return failure }
+  }
+
+  if outcomes.has("passed") and outcomes.has("rejected") { "flaky" } else { outcomes[0] }
+}
+
+test "the verdict matches a simple model" (plans: Plans, reruns: Reruns) with scenarios {
+  teams = List.filled_by(plans.size, index => team("t{index}", plans[index].required))
+  with_registry(Registry { reruns, teams }, () => {
+    for index, plan in plans {
+      for number, behavior in plan.behaviors {
+        steps: List<ScriptStep> = [:stdout("{index} {number}"), :sleep(behavior.run_time)]
+        Exec.register_once("t{index}", Script { code: behavior.code, steps })
+      }
+    }
+
+    exit_code = run_command(arguments).exit_code
+    report = saved_report()
+    expect report.teams.map(listed => listed.name) == teams.map(registered => registered.name)
+
+    var is_held = false
+    for index, listed in report.teams {
+      outcomes = expected_outcomes(plans[index], reruns)
+      verdict = expected_verdict(outcomes)
+      expect listed.attempts.map(attempt => "{attempt.outcome}") == outcomes
+      expect "{listed.verdict}" == verdict
+      for number, attempt in listed.attempts {
+        expect read_file("out/{attempt.output}") == "{index} {number}"
+      }
+
+      if plans[index].required and verdict != "passed" and verdict != "flaky" { is_held = true }
+    }
+
+    expect (report.decision, exit_code) == if is_held { (:hold, 1) } else { (:release, 0) }
   })
 }

@@ -1,23 +1,85 @@
-// The verdict, as it's shown to people.
+// The verdict, as it's saved in JSON and shown to people.
+import json { Json }
+import time
 import unicode
-import ./gate { TeamRun }
+import ./gate { Decision, TeamRun }
+import ./results { output_name }
+import ./verdicts { Group, Outcome, Verdict }
 
-// One line for each team, and then the decision.
-pub fn summary(runs: [TeamRun]) -> Text {
-  rows = runs.map(run => summary_row(run))
-  decision = match gate.decide(runs) {
-    :release => "release"
-    :hold => {
-      blocking = runs.filter(run => run.blocks_release()).map(run => run.team.name)
-      "hold: blocked by {blocking.join(", ")}"
-    }
-  }
-
-  "{unicode.format_table(rows, [])}{decision}\n"
+pub data Report is Json {
+  batch: Text,
+  decision: Decision,
+  blocked_by: List<Text>,
+  teams: List<TeamReport>,
 }
 
-fn summary_row(run: TeamRun) -> List<Text> {
-  outcomes = run.attempts.map(attempt => "{attempt.outcome()}")
-  need = if run.team.required { "required" } else { "optional" }
-  [run.team.name, need, "{run.verdict()}", "({outcomes.join(", ")})"]
+pub data TeamReport is Json {
+  name: Text,
+  owners: List<Text>,
+  required: Bool,
+  verdict: Verdict,
+  attempts: List<AttemptReport>,
+}
+
+// `output` names a file in the folder of results.
+pub data AttemptReport is Json {
+  outcome: Outcome,
+  reason: Text,
+  group: Group,
+  seconds: time.Seconds,
+  output: Text,
+}
+
+pub fn Report.new(batch: Str, runs: [TeamRun]) -> Report {
+  claim result.decision == gate.decide(runs)
+
+  // Each team is listed in its place, with its own verdict and all of its attempts.
+  claim result.teams.size == runs.size
+  claim every index, run in runs {
+    listed = result.teams[index]
+    listed.name == run.team.name
+      and listed.verdict == run.verdict()
+      and listed.attempts.size == run.attempts.size
+  }
+
+  Report {
+    batch,
+    decision: gate.decide(runs),
+    blocked_by: runs.filter(run => run.blocks_release()).map(run => run.team.name),
+    teams: runs.map(run => team_report(run)),
+  }
+}
+
+fn team_report(run: TeamRun) -> TeamReport {
+  TeamRun { team, attempts } = run
+  TeamReport {
+    name: team.name,
+    owners: team.owners,
+    required: team.required,
+    verdict: run.verdict(),
+    attempts: List.filled_by(attempts.size, index => AttemptReport {
+      outcome: attempts[index].outcome(),
+      reason: "{attempts[index].ending}",
+      group: attempts[index].group,
+      seconds: attempts[index].duration,
+      output: output_name(team.name, index + 1),
+    }),
+  }
+}
+
+pub fn Report.to_json(self) -> Text { "{json.pretty(json.encode(self))}\n" }
+
+// One line for each team, and then the decision.
+pub fn Report.summary(self) -> Text {
+  decision = match @decision {
+    :release => "release"
+    :hold => "hold: blocked by {@blocked_by.join(", ")}"
+  }
+
+  "{unicode.format_table(@teams.map(team => team.summary_row()), [])}{decision}\n"
+}
+
+fn TeamReport.summary_row(self) -> List<Text> {
+  outcomes = @attempts.map(attempt => "{attempt.outcome}")
+  [@name, if @required { "required" } else { "optional" }, "{@verdict}", "({outcomes.join(", ")})"]
 }

@@ -18,3 +18,9 @@ pub fn output_name(team: TeamName, attempt_number: Int) -> Text { "{team}.{attem
 pub fn Results.create_output(self, team: TeamName, attempt_number: Int) -> io.File {
   @folder.create_new(output_name(team, attempt_number), replacing: none)
 }
+
+// The outputs are synced first, so that a verdict never names one that a power cut has lost.
+pub fn Results.save_verdict(self, json_text: Str) {
+  @folder.sync_tree()
+  @folder.save("verdict.json", json_text)
+}

@@ -1,0 +1,49 @@
+import ./registry { Team }
+import ./verdicts { Attempt }
+
+test "the saved verdict has each attempt, and names its output" {
+  run = TeamRun {
+    team: Team { name: "ads", owners: ["ann"], command: ["check"], timeout_seconds: 1m },
+    attempts: [
+      Attempt { ending: :exited(1), group: :exited, duration: 1.5s },
+      Attempt { ending: :timed_out, group: :killed, duration: 62s },
+    ],
+  }
+
+  expect Report("batch-7", [run]).to_json() == """
+    \{
+      "batch": "batch-7",
+      "decision": "hold",
+      "blocked_by": [
+        "ads"
+      ],
+      "teams": [
+        \{
+          "name": "ads",
+          "owners": [
+            "ann"
+          ],
+          "required": true,
+          "verdict": "timed_out",
+          "attempts": [
+            \{
+              "outcome": "rejected",
+              "reason": "exited with 1",
+              "group": "exited",
+              "seconds": 1.5,
+              "output": "ads.1.log"
+            },
+            \{
+              "outcome": "timed_out",
+              "reason": "ran past its time limit",
+              "group": "killed",
+              "seconds": 62,
+              "output": "ads.2.log"
+            }
+          ]
+        }
+      ]
+    }
+
+    """
+}
