@@ -3,6 +3,7 @@
 // Runs every registered team's check against a batch, and says whether to release or hold it.
 import cli
 import io
+import sockets
 import ./registry { Registry }
 import ./report { Report }
 import ./results { Results }
@@ -23,10 +24,13 @@ Options is cli.Cli {
 // An empty one is most likely a shell variable that wasn't set.
 type Location = Text where not it.is_empty(), "can't be empty"
 
+// After a signal, this is long enough to kill every group and wait for it.
+const time_to_stop = 20s
+
 const exit_release: u8 = 0
 const exit_hold: u8 = 1
 const exit_not_started: u8 = 2
-const exit_results_lost: u8 = 3
+const exit_unfinished: u8 = 3
 
 fn judge_batch(registered: Registry, batch: Str, results: Results) -> u8 {
   report = Report(batch, runner.run_checks(registered, batch, results))
@@ -45,7 +49,12 @@ fn main() -> u8 {
     return io.report(exit_not_started, "consumer-gate: can't use the output folder: {e}")
   }
 
-  judge_batch(registered, options.batch, results) catch e {
-    io.report(exit_results_lost, "consumer-gate: can't write the results: {e}")
-  }
+  (exit_code, received) = sockets.until_signal([:int, :term, :hup], time_to_stop, () => {
+    judge_batch(registered, options.batch, results) catch e {
+      io.report(exit_unfinished, "consumer-gate: can't finish: {e}")
+    }
+  })
+
+  if received is some(signal) { Signals.exit_with_signal(signal) }
+  exit_code
 }

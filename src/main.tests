@@ -2,8 +2,11 @@
 // check is the program with the team's name.
 import exec { Script, ScriptStep }
 import json
+import sim
 import tasks
-import server/scenarios { CommandResult, read_file, run_command, write_file }
+import server/scenarios {
+  CommandResult, read_file, run_command, set_disk_fault, start_command, write_file,
+}
 import ./registry { Team }
 
 const arguments = "--registry teams.json --out out s3://lake/batch-7"
@@ -199,5 +202,51 @@ test "the verdict matches a simple model" (plans: Plans, reruns: Reruns) with sc
     }
 
     expect (report.decision, exit_code) == if is_held { (:hold, 1) } else { (:release, 0) }
+  })
+}
+
+test "a signal kills every group, and leaves no verdict" with scenarios {
+  with_registry(Registry { reruns: 2, teams: [team("a"), team("b", required: false)] }, () => {
+    for name in ["a", "b"] { Exec.register(name, hangs) }
+    process = start_command(arguments)
+    scenarios.wait(5s)
+    process.signal(:term)
+    expect process.wait_for_exit(3s) == 143
+    for name in ["a", "b"] {
+      expect process.stderr().contains("killed a process group team=\"{name}\" attempt=1")
+      expect read_file("out/{name}.1.log") == "reading\n"
+      expect Exec.calls.count(words => words[0] == name) == 1
+    }
+
+    expect read_file("out/verdict.json") is none
+  })
+}
+
+test "output that can't be kept stops the other checks, and releases nothing" with scenarios {
+  with_teams([team("a"), team("b")], () => {
+    Exec.register("a", passes)
+    Exec.register("b", hangs)
+    process = start_command(arguments)
+    scenarios.wait(5s)
+    set_disk_fault(:full)
+    expect process.wait_for_exit(10s) == 3
+    expect process.stderr().contains(`killed a process group team="b" attempt=1`)
+    expect process.stdout() == "" and read_file("out/verdict.json") is none
+  })
+}
+
+test "whatever fails, a rejected batch isn't released" with scenarios {
+  with_registry(Registry { reruns: 1, teams: [team("a"), team("b")] }, () => {
+    Exec.register("a", passes)
+    Exec.register("b", rejects)
+    simulate(() => { expect run_command(arguments).exit_code != 0 })
+    if read_file("out/verdict.json") is not none {
+      report = saved_report()
+      expect report.decision is :hold and report.teams.map(listed => listed.name) == ["a", "b"]
+      expect report.teams[1].attempts.all(attempt => attempt.outcome is not :passed)
+      for listed in report.teams {
+        expect listed.attempts.all(attempt => read_file("out/{attempt.output}") is not none)
+      }
+    }
   })
 }

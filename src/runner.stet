@@ -3,6 +3,7 @@ import children { Children }
 import exec
 import io
 import logging
+import tasks
 import ./gate { TeamRun }
 import ./processes
 import ./registry { Registry }
@@ -12,6 +13,12 @@ import ./verdicts { Attempt }
 // An attempt that hasn't ended. The runner copies its output to the file. If the check wrote there
 // itself, a script's `> /dev/stderr` would truncate it.
 type Running { output: io.File, started: MonotonicTime }
+
+pub data Interrupted {}
+
+pub Interrupted is Shown {
+  fn text(self) -> LogLine { "the run was stopped" }
+}
 
 // A team is known by its position in `runs`, and has at most one attempt running.
 type Runner {
@@ -23,13 +30,37 @@ type Runner {
   running: Map<Int, Running> = Map(),
 }
 
-// Returns once every check has ended, with the teams in the registry's order.
+// Returns once every check has ended, with the teams in the registry's order. It fails if the
+// task is canceled or an output can't be written, after stopping the checks that are left.
 pub fn run_checks(registered: Registry, batch: Str, results: Results) -> List<TeamRun> {
   runs = registered.teams.map(team => TeamRun { team })
   var runner = Runner { batch, reruns: registered.reruns, results, runs }
-  for index in 0..runner.runs.size { runner.start_attempt(index) }
-  while not runner.checks.is_empty() { runner.handle_events() }
+  runner.run_to_end() catch e {
+    tasks.uncanceled(forever, () => runner.stop_checks())
+    fail e
+  }
+
   runner.runs
+}
+
+fn Runner.run_to_end(edit self) {
+  for index in 0..@runs.size { @start_attempt(index) }
+  while not @checks.is_empty() {
+    @checks.wait()
+    if tasks.is_canceled() { fail Interrupted {} }
+    while @checks.next() is some(event) { @handle(event) }
+  }
+}
+
+// `Children.stop_all` would drop the events, and so the log wouldn't name the killed groups.
+fn Runner.stop_checks(edit self) {
+  for index in @running.keys() { @checks.stop(index) }
+  while not @checks.is_empty() {
+    @checks.wait()
+    while @checks.next() is some(event) {
+      if event is :exited(index, run) { @finish_attempt(index, run) }
+    }
+  }
 }
 
 fn Runner.start_attempt(edit self, index: Int) {
@@ -43,24 +74,24 @@ fn Runner.start_attempt(edit self, index: Int) {
   }
 }
 
-fn Runner.handle_events(edit self) {
-  @checks.wait()
-  while @checks.next() is some(event) {
-    match event {
-      :output(index, bytes) | :error(index, bytes) => @running[index].output.add(bytes)
-      :exited(index, run) => @finish_attempt(index, run)
-      :writable(_) => panic("a check is sent no input")
+fn Runner.handle(edit self, event: children.Event<Int>) {
+  match event {
+    :output(index, bytes) | :error(index, bytes) => @running[index].output.add(bytes)
+    :writable(_) => panic("a check is sent no input")
+
+    // This is the only place where a rerun starts, and it's reached once the whole group has ended.
+    :exited(index, run) => {
+      @finish_attempt(index, run)
+      if verdicts.needs_rerun(@runs[index].attempts, @reruns) { @start_attempt(index) }
     }
   }
 }
 
-// This is the only place where a rerun starts, and it's reached once the whole group has ended.
 fn Runner.finish_attempt(edit self, index: Int, run: exec.RunResult) {
   running = @running.swap_remove(index) else panic("an attempt ends once, after it has started")
   attempt = processes.attempt_of(run, Clock.monotonic() - running.started)
   log_attempt(@runs[index].team.name, @runs[index].attempts.size + 1, attempt)
   @runs[index].attempts.push(attempt)
-  if verdicts.needs_rerun(@runs[index].attempts, @reruns) { @start_attempt(index) }
 }
 
 fn log_attempt(team: Str, number: Int, attempt: Attempt) {
