@@ -4,6 +4,7 @@
 import cli
 import io
 import sockets
+import ./notices
 import ./registry { Registry }
 import ./report { Report }
 import ./results { Results }
@@ -35,6 +36,7 @@ const exit_unfinished: u8 = 3
 fn judge_batch(registered: Registry, batch: Str, results: Results) -> u8 {
   report = Report(batch, runner.run_checks(registered, batch, results))
   results.save_verdict(report.to_json())
+  notices.report_flaky_checks(report, registered.notify, results.path)
   io.write_stdout(report.summary())
   if report.decision is :release { exit_release } else { exit_hold }
 }

@@ -1,13 +1,18 @@
 // How the registry's commands are started and stopped, and what their ends mean.
 import exec
+import logging
 import ./registry { CommandLine }
 import ./verdicts { Attempt, Ending, Group }
 
 // How long a group has to clean up, between SIGTERM and SIGKILL.
 pub const grace = 2s
 
-// Starts a command with extra arguments, which no shell reads.
-pub fn start(command: CommandLine, extra_arguments: [Text]) -> exec.StartResult {
+// No shell reads the words, so each of them stays one argument.
+fn with_arguments(command: CommandLine, extra_arguments: [Text]) -> exec.Command {
+  exec.any_program(command[0], command[1..] + extra_arguments)
+}
+
+pub fn start_check(command: CommandLine, batch: Str) -> exec.StartResult {
   options = exec.Start {
     output: :pipe,
     error: :same_as_output,
@@ -22,7 +27,15 @@ pub fn start(command: CommandLine, extra_arguments: [Text]) -> exec.StartResult 
     overrides: exec.any_environment(),
   }
 
-  exec.start(exec.any_program(command[0], command[1..] + extra_arguments), options)
+  exec.start(with_arguments(command, [batch]), options)
+}
+
+// Unlike a check, a notifier may gain privileges and leave a process behind, as sendmail does.
+pub fn run_notifier(command: CommandLine, arguments: [Text], timeout: Duration) -> Attempt {
+  options = exec.Start { output: :discard, error: :inherit, group: :tree_until_exit }
+  started = Clock.monotonic()
+  run = exec.run(with_arguments(command, arguments), options, timeout) catch e { e.result }
+  attempt_of(run, Clock.monotonic() - started)
 }
 
 pub fn attempt_of(run: exec.RunResult, duration: Duration) -> Attempt {
@@ -59,5 +72,14 @@ fn group_of(run: exec.RunResult) -> Group {
     } else {
       :exited
     }
+  }
+}
+
+// Logs a group that had to be killed. The fields say whose it was.
+pub fn log_group(group: Group, fields: [(LogLine, LogLine)]) {
+  match group {
+    :exited => {}
+    :killed => logging.warn("killed a process group", fields)
+    :still_running => logging.error("a process group is still running after SIGKILL", fields)
   }
 }

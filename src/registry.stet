@@ -18,7 +18,8 @@ pub data Team is Json {
   required: Bool = true,
 }
 
-pub data Registry is Json { reruns: Size, teams: List<Team> }
+// `notify` is run for each flaky team, to tell its owners.
+pub data Registry is Json { reruns: Size, teams: List<Team>, notify: CommandLine? = none }
 
 pub type Invalid = malformed(json.Error) | no_teams | repeated_name(Text)
 

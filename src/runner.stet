@@ -67,7 +67,7 @@ fn Runner.start_attempt(edit self, index: Int) {
   TeamRun { team, attempts } = @runs[index]
   output = @results.create_output(team.name, attempts.size + 1)
   @running[index] = Running { output, started: Clock.monotonic() }
-  child = processes.start(team.command, [@batch])
+  child = processes.start_check(team.command, @batch)
   stop = exec.StopOptions { grace: processes.grace }
   if not @checks.add(index, child, team.timeout_seconds, stop) {
     panic("a team's earlier attempt has ended before its next one starts")
@@ -96,11 +96,7 @@ fn Runner.finish_attempt(edit self, index: Int, run: exec.RunResult) {
 
 fn log_attempt(team: Str, number: Int, attempt: Attempt) {
   which: List<(LogLine, LogLine)> = [("team", "{team}"), ("attempt", "{number}")]
-  match attempt.group {
-    :exited => {}
-    :killed => logging.warn("killed a process group", which)
-    :still_running => logging.error("a process group is still running after SIGKILL", which)
-  }
+  processes.log_group(attempt.group, which)
 
   how: List<(LogLine, LogLine)> = [
     ("outcome", "{attempt.outcome()}"),
