@@ -1,0 +1,30 @@
+#!/bin/sh
+# Runs the built program with many teams, and with a check that prints a lot.
+set -eu
+
+# Each check waits until all of them have started, so they can only pass if they run at once.
+teams=300
+cat > meet.sh <<END
+touch started/\$\$
+until set -- started/*; [ \$# = $teams ]; do sleep 1; done
+END
+mkdir started
+{
+  echo '{"reruns": 0, "teams": ['
+  for number in $(seq $teams); do
+    [ "$number" = 1 ] || echo ,
+    echo "{\"name\": \"t$number\", \"owners\": [\"ann\"], \"command\": [\"sh\", \"meet.sh\"],"
+    echo '"timeout_seconds": 45}'
+  done
+  echo ']}'
+} > many.json
+"$PROGRAM" --registry many.json --out many batch > out
+[ "$(grep -c '"verdict": "passed"' many/verdict.json)" = $teams ]
+
+cat > loud.json <<'END'
+{"reruns": 0, "teams": [
+  {"name": "loud", "owners": ["ann"], "command": ["head", "-c", "200000000"], "timeout_seconds": 45}
+]}
+END
+"$PROGRAM" --registry loud.json --out loud /dev/zero > out
+[ "$(wc -c < loud/loud.1.log)" = 200000000 ]

@@ -1,0 +1,99 @@
+#!/bin/sh
+# Runs the built program on real processes that hang, escape their group or outlive their check.
+set -eu
+trap 'echo "failed in: $step"; cat out err' EXIT
+
+# Registers one team, whose check is the script on standard input, with this time limit.
+register() {
+  cat > check.sh
+  cat > teams.json <<END
+{"reruns": 2, "notify": ["sh", "-c", "echo \"\$@\" > notice", "notify"], "teams": [
+  {"name": "ads", "owners": ["ann", "bo"], "command": ["sh", "check.sh"], "timeout_seconds": $1}
+]}
+END
+  rm -rf results lock
+}
+
+expect_exit() {
+  code=0
+  "$PROGRAM" --registry teams.json --out results batch > out 2> err || code=$?
+  [ "$code" = "$1" ]
+}
+
+# Every process of an attempt inherits this lock, so it's free only once they're all gone.
+take_lock='exec 9> lock; flock -n 9 || exit 7'
+
+step='a hung group that ignores SIGTERM is gone before its rerun, even a process that left it'
+register 1 <<END
+$take_lock
+trap '' TERM
+setsid sleep 60 &
+sleep 60
+END
+expect_exit 1
+grep -qF '(timed_out, timed_out, timed_out)' out
+[ "$(grep -c 'killed a process group' err)" = 3 ]
+flock -n lock true
+
+step='what a rejecting attempt leaves behind is killed before its rerun'
+register 30 <<END
+$take_lock
+setsid sleep 60 > /dev/null 2>&1 &
+exit 1
+END
+expect_exit 1
+grep -qF '(rejected, rejected, rejected)' out
+[ "$(grep -c 'killed a process group' err)" = 3 ]
+flock -n lock true
+
+step='a check that exits with 0 when it is told to stop has not passed'
+register 1 <<'END'
+trap 'exit 0' TERM
+sleep 60 &
+wait
+END
+expect_exit 1
+grep -qF '(timed_out, timed_out, timed_out)' out
+
+step='a check that dies by a signal has crashed'
+echo 'kill -KILL $$' | register 30
+expect_exit 1
+grep -qF '"reason": "killed by signal 9"' results/verdict.json
+
+step='a flaky check is reported, and both of its streams are kept in order'
+register 30 <<'END'
+echo "checking $1 for $REGION"
+echo warning > /dev/stderr
+echo done
+[ -e tried ] || { touch tried; exit 1; }
+END
+export REGION=eu
+expect_exit 0
+printf 'checking batch for eu\nwarning\ndone\n' | cmp - results/ads.1.log
+[ "$(cat notice)" = 'ads results ann bo' ]
+
+step='a check cannot gain privileges'
+echo 'grep -q "^NoNewPrivs:.1" /proc/self/status' | register 30
+expect_exit 0
+
+for signal in TERM KILL; do
+  step="no check outlives a runner that gets SIG$signal"
+  rm -f ready
+  register 30 <<END
+$take_lock
+setsid sleep 60 &
+touch ready
+sleep 60
+END
+  "$PROGRAM" --registry teams.json --out results batch > out 2> err &
+  runner=$!
+  timeout 20 sh -c 'until [ -e ready ]; do sleep 0.05; done'
+  kill -"$signal" "$runner"
+  code=0
+  wait "$runner" || code=$?
+  [ "$(kill -l "$code")" = "$signal" ]
+  flock -w 10 lock true
+  [ ! -e results/verdict.json ]
+done
+
+trap - EXIT
