@@ -35,20 +35,21 @@ pub fn run_notifier(command: CommandLine, arguments: [Text], timeout: Duration) 
   options = exec.Start { output: :discard, error: :inherit, group: :tree_until_exit }
   started = Clock.monotonic()
   run = exec.run(with_arguments(command, arguments), options, timeout) catch e { e.result }
-  attempt_of(run, Clock.monotonic() - started)
+  attempt_of(run, Clock.monotonic() - started, timeout)
 }
 
-pub fn attempt_of(run: exec.RunResult, duration: Duration) -> Attempt {
-  // Only a command that ended by itself has an exit code. One that exits with 0 when it's told to
-  // stop hasn't passed.
+pub fn attempt_of(run: exec.RunResult, duration: Duration, limit: Duration) -> Attempt {
+  // Only a command that ended by itself, and in time, has an exit code. One that exits with 0 when
+  // it's told to stop hasn't passed.
   claim every code: Int {
-    (result.ending == :exited(code)) == (run.status == :exited(code))
+    (result.ending == :exited(code)) == (run.status == :exited(code) and duration <= limit)
   }
 
   claim if run.stop_result == :timed_out { result.group is :still_running }
 
   ending: Ending = match run.status {
-    :exited(code) => :exited(code)
+    // If the runner was held up, as by a slow disk, a command may outlast its limit unnoticed.
+    :exited(code) => if duration <= limit { :exited(code) } else { :timed_out }
     :killed(signal) => :killed_by_signal(signal)
     :not_runnable => :not_started("it isn't a program")
     :failed(reason) => :not_started("{reason}")

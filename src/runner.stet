@@ -28,6 +28,7 @@ type Runner {
   runs: List<TeamRun>,
   checks: Children<Int> = Children.new(0),
   running: Map<Int, Running> = Map(),
+  due_to_start: Deque<Int> = Deque(),
 }
 
 // Returns once every check has ended, with the teams in the registry's order. It fails if the
@@ -44,9 +45,17 @@ pub fn run_checks(registered: Registry, batch: Str, results: Results) -> List<Te
 }
 
 fn Runner.run_to_end(edit self) {
-  for index in 0..@runs.size { @start_attempt(index) }
-  while not @checks.is_empty() {
-    @checks.wait()
+  for index in 0..@runs.size { @due_to_start.push_back(index) }
+  while not (@due_to_start.is_empty() and @checks.is_empty()) {
+    if @due_to_start.pop_front() is some(index) {
+      @start_attempt(index)
+
+      // Starts take time, and time limits are only enforced, and output only read, in a wait.
+      tasks.limit_waits(0s, () => @checks.wait())
+    } else {
+      @checks.wait()
+    }
+
     if tasks.is_canceled() { fail Interrupted {} }
     while @checks.next() is some(event) { @handle(event) }
   }
@@ -79,19 +88,21 @@ fn Runner.handle(edit self, event: children.Event<Int>) {
     :output(index, bytes) | :error(index, bytes) => @running[index].output.add(bytes)
     :writable(_) => panic("a check is sent no input")
 
-    // This is the only place where a rerun starts, and it's reached once the whole group has ended.
+    // Only this makes a rerun due, and it comes once the whole group has ended.
     :exited(index, run) => {
       @finish_attempt(index, run)
-      if verdicts.needs_rerun(@runs[index].attempts, @reruns) { @start_attempt(index) }
+      if verdicts.needs_rerun(@runs[index].attempts, @reruns) { @due_to_start.push_back(index) }
     }
   }
 }
 
 fn Runner.finish_attempt(edit self, index: Int, run: exec.RunResult) {
   running = @running.swap_remove(index) else panic("an attempt ends once, after it has started")
-  attempt = processes.attempt_of(run, Clock.monotonic() - running.started)
-  log_attempt(@runs[index].team.name, @runs[index].attempts.size + 1, attempt)
-  @runs[index].attempts.push(attempt)
+  edit team_run = @runs[index]
+  duration = Clock.monotonic() - running.started
+  attempt = processes.attempt_of(run, duration, team_run.team.timeout_seconds)
+  team_run.attempts.push(attempt)
+  log_attempt(team_run.team.name, team_run.attempts.size, attempt)
 }
 
 fn log_attempt(team: Str, number: Int, attempt: Attempt) {

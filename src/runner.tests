@@ -49,3 +49,15 @@ test "a group that survives being killed isn't rerun" {
     == [(:timed_out, :still_running)]
   expect Exec.spawn.calls.size == 1
 }
+
+// A fake start takes a few milliseconds, so the first checks end before the last have started.
+test "a time limit is enforced while other checks are still being started" {
+  Exec.register("check", Script { steps: [:sleep(200ms)] })
+  teams = List.filled_by(100, index => {
+    Team { name: "t{index}", owners: ["ann"], command: ["check"], timeout_seconds: 20ms }
+  })
+
+  runs = run_checks(Registry { reruns: 0, teams }, "batch", Results.create("out"))
+  expect runs.count(run => run.verdict() is :timed_out) == 100
+  expect runs[0].attempts[0].group is :killed
+}
