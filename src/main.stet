@@ -34,6 +34,12 @@ const exit_not_started: u8 = 2
 const exit_unfinished: u8 = 3
 
 fn judge_batch(registered: Registry, batch: Str, results: Results) -> u8 {
+  // The exit code only says to release a batch once that's been decided, and the verdict is saved.
+  claim if succeeds and result == 0 {
+    (any Report.new(_, _) returned made { made.decision is :release })
+      and Results.save_verdict returned _
+  }
+
   report = Report(batch, runner.run_checks(registered, batch, results))
   results.save_verdict(report.to_json())
   notices.report_flaky_checks(report, registered.notify, results.path)

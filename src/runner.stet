@@ -6,7 +6,7 @@ import logging
 import tasks
 import ./gate { TeamRun }
 import ./processes
-import ./registry { Registry }
+import ./registry { Registry, Team }
 import ./results { Results }
 import ./verdicts { Attempt }
 
@@ -31,9 +31,15 @@ type Runner {
   due_to_start: Deque<Int> = Deque(),
 }
 
+spec fn has_teams(runs: [TeamRun], teams: [Team]) -> Bool {
+  runs.size == teams.size and every index in 0..runs.size { runs[index].team == teams[index] }
+}
+
 // Returns once every check has ended, with the teams in the registry's order. It fails if the
 // task is canceled or an output can't be written, after stopping the checks that are left.
 pub fn run_checks(registered: Registry, batch: Str, results: Results) -> List<TeamRun> {
+  claim if succeeds { has_teams(result, registered.teams) }
+
   runs = registered.teams.map(team => TeamRun { team })
   var runner = Runner { batch, reruns: registered.reruns, results, runs }
   runner.run_to_end() catch e {
