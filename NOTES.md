@@ -22,3 +22,19 @@
 4. A rerun starts only after the earlier attempt's whole process group has exited or been killed.
 5. The verdict lists each registered team exactly once, with the output of every attempt.
 6. Every check starts at once, and a hung one is killed at its own team's time limit.
+
+## Other rules
+- At its time limit a group gets SIGTERM, and SIGKILL 2 seconds later. It has timed out whatever it
+  then exits with.
+- So has a check whose exit the runner only sees after the limit, as when the runner was suspended.
+- Processes that a check leaves behind are killed when it exits, even those that left its group.
+  That's logged, and doesn't change the attempt's outcome.
+- A crash ends a team's attempts, and so does a group that's still running 10 seconds after SIGKILL.
+- A check gets the runner's working folder and variables, and no input. It can't gain privileges, as
+  with sudo, since the runner might then be unable to kill it.
+- A check's standard output and error go to one file, whose size has no limit.
+- If any output can't be written, or at SIGINT, SIGTERM or SIGHUP, the running checks are killed and
+  no verdict is saved. After a signal, the runner ends by that signal.
+- A notify command runs after the verdict is saved, and gets one minute. Its standard output is
+  discarded. If it fails, that's logged and the decision stands.
+- A registry with no teams or with an unknown field is refused, and so is an empty batch location.
