@@ -72,6 +72,15 @@ expect_exit 0
 printf 'checking batch for eu\nwarning\ndone\n' | cmp - results/ads.1.log
 [ "$(cat notice)" = 'ads results ann bo' ]
 
+step='a notify command may finish its delivery in the background'
+rm tried
+cp check.sh flaky.sh
+register 30 < flaky.sh
+sed -i 's/> notice/> notice; (sleep 1; touch delivered) \&/' teams.json
+expect_exit 0
+timeout 20 sh -c 'until [ -e delivered ]; do sleep 0.05; done'
+[ "$(grep -c 'killed\|error' err)" = 0 ]
+
 step='a check cannot gain privileges'
 echo 'grep -q "^NoNewPrivs:.1" /proc/self/status' | register 30
 expect_exit 0
