@@ -7,7 +7,12 @@ pub data TeamRun { team: Team, attempts: List<Attempt> = [] }
 
 pub type Decision = release | hold
 
-pub fn TeamRun.verdict(self) -> Verdict { verdict_of(@attempts) }
+pub fn TeamRun.verdict(self) -> Verdict {
+  // Other claims call this method, so this ties them to what `verdict_of` claims.
+  claim result == verdict_of(@attempts)
+
+  verdict_of(@attempts)
+}
 
 pub fn TeamRun.blocks_release(self) -> Bool { @team.required and not @verdict().accepts_batch }
 
