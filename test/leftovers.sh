@@ -35,6 +35,60 @@ expect_groups() {
 
 echo id,name > batch.csv
 
+# Each team is one combination of a way to leave work to another process, how long that process
+# waits, and how many lines it prints. The larger count is more than a pipe holds.
+cases=$(
+  for way in background filter buffering_filter stderr own_group own_session orphan silent; do
+    for tenths in 0 3 9; do echo "$way-$tenths-1 $way-$tenths-30000"; done
+  done
+)
+case_count=$(echo "$cases" | wc -w)
+
+# expect_whole_output ENDING HELPER_CODE EXIT_CODE ATTEMPTS OUTCOME
+expect_whole_output() {
+  step="all that's printed in time is saved, if a check ends by '$1' and its helper exits with $2"
+  export ENDING="$1" HELPER_CODE="$2"
+  rm -f ./*.finished
+  register 1 30 $cases <<'END'
+IFS=- read -r way tenths lines <<< "$TEAM"
+
+# Every process inherits this lock, so a rerun that starts beside one of them crashes.
+exec 9> "$TEAM.lock"
+flock -n 9 || exit 7
+
+helper() { sleep "0.$tenths"; "$@"; echo >> "$TEAM.finished"; exit "$HELPER_CODE"; }
+export -f helper
+export tenths
+
+echo start
+case $way in
+  background) helper seq "$lines" & ;;
+  filter) exec > >(helper cat); seq "$lines" ;;
+  buffering_filter) exec > >(helper sort -n); seq "$lines" ;;
+  stderr) helper seq "$lines" > /dev/stderr & ;;
+  own_group) set -m; helper seq "$lines" & ;;
+  own_session) setsid bash -c "helper seq $lines" & ;;
+  orphan) (sleep 0.1; helper seq "$lines" &) & ;;
+  silent) seq "$lines"; helper true > /dev/null 2>&1 & ;;
+esac
+eval "$ENDING"
+END
+  expect_exit "$3"
+  for name in $cases; do
+    for attempt in $(seq "$4"); do
+      { echo start; seq "${name##*-}"; } | cmp - "results/$name.$attempt.log"
+    done
+    [ "$(wc -l < "$name.finished")" = "$4" ]
+  done
+  [ "$(grep -c "\"outcome\": \"$5\"" results/verdict.json)" = $((case_count * $4)) ]
+  expect_groups $((case_count * $4)) exited
+}
+
+expect_whole_output 'exit 0' 1 0 1 passed
+expect_whole_output 'exit 1' 0 1 2 rejected
+expect_whole_output 'exit 5' 0 1 1 crashed
+expect_whole_output 'kill -KILL $$' 0 1 1 crashed
+
 for filter in 'tee -a billing.log' "sed 's/^/[billing] /'" "sleep 0.3; sed 's/^/[billing] /'"; do
   step="a check that logs through a filter keeps its output: $filter"
   register 2 30 $(seq -f 't%g' 40) <<END
