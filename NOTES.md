@@ -19,22 +19,29 @@
 1. A batch is released only when every required team ends as passed or flaky.
 2. A timeout or a crash never counts as a pass, and a required team's blocks the release.
 3. A team is flaky only if its attempts include at least one pass and at least one rejection.
-4. A rerun starts only after the earlier attempt's whole process group has exited or been killed.
+4. A rerun starts only after every process of the earlier attempt is gone, even one that left its
+   group.
 5. The verdict lists each registered team exactly once, with the output of every attempt.
 6. Every check starts at once, and a hung one is killed at its own team's time limit.
+7. An attempt's saved output has all that its processes printed, if they finish within 2 seconds of
+   the check's exit and within its time limit.
+8. A check that leaves nothing behind isn't waited for.
 
 ## Other rules
 - At its time limit a group gets SIGTERM, and SIGKILL 2 seconds later. It has timed out whatever it
   then exits with.
 - So has a check whose exit the runner only sees after the limit, as when the runner was suspended.
-- Processes that a check leaves behind are killed when it exits, even those that left its group.
-  That's logged, and doesn't change the attempt's outcome.
+- The wait for what a check leaves behind covers processes that left its group, and follows a check
+  that dies by a signal too. Those left after it get SIGKILL, with no SIGTERM first.
+- If the time limit comes during that wait, the group is stopped like any hung one. So a leftover
+  that ignores SIGTERM may run until 2 seconds after the limit.
 - A crash ends a team's attempts, and so does a group that's still running 10 seconds after SIGKILL.
 - A check gets the runner's working folder and variables, and no input. It can't gain privileges, as
   with sudo, since the runner might then be unable to kill it.
 - A check's standard output and error go to one file, whose size has no limit.
 - If any output can't be written, or at SIGINT, SIGTERM or SIGHUP, the running checks are killed and
-  no verdict is saved. After a signal, the runner ends by that signal.
+  no verdict is saved, nor what they print while they're stopped. After a signal, the runner ends by
+  that signal.
 - A notify command runs after the verdict is saved, and gets one minute. Its standard output is
   discarded. If it fails, that's logged and the decision stands.
 - A registry with no teams or with an unknown field is refused, and so is an empty batch location.

@@ -7,6 +7,10 @@ import ./verdicts { Attempt, Ending, Group }
 // How long a group has to clean up, between SIGTERM and SIGKILL.
 pub const grace = 2s
 
+// How long the processes that a check leaves behind have to finish, once it has exited. One of them
+// may be a filter, such as tee, that still holds the check's last lines.
+const leftover_wait = 2s
+
 // No shell reads the words, so each of them stays one argument.
 fn with_arguments(command: CommandLine, extra_arguments: [Text]) -> exec.Command {
   exec.any_program(command[0], command[1..] + extra_arguments)
@@ -18,8 +22,9 @@ pub fn start_check(command: CommandLine, batch: Str) -> exec.StartResult {
     error: :same_as_output,
 
     // A tree is a new process group that only counts as ended once every descendant is gone, even
-    // one that left the group. A plain group would let a rerun start beside such a process.
-    group: :tree(0s),
+    // one that left the group. A plain group would let a rerun start beside such a process. So the
+    // wait for leftovers counts against the time limit, and what they print is still read.
+    group: :tree(leftover_wait),
 
     // The command gets the operator's variables, but can't gain privileges, as with sudo, since it
     // might then be impossible to kill.

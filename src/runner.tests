@@ -33,6 +33,13 @@ test "a hung attempt's group is killed, and has ended, before its rerun starts" 
   }
 }
 
+// A fake check can't leave a process behind, so test/leftovers.sh tries the wait itself.
+test "what an attempt leaves behind is given exactly 2 seconds" {
+  Exec.register("check", Script { code: 1 })
+  _ = run_one_team(reruns: 1)
+  expect Exec.start_settings.count(options => options.group is :tree(wait) and wait == 2s) == 2
+}
+
 test "a pass after a hang still blocks the release" {
   Exec.register("check", Script {})
   Exec.register_once("check", hangs)

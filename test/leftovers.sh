@@ -33,6 +33,13 @@ expect_groups() {
   [ "$(grep -c 'killed a process group' err)" = "$([ "$2" = killed ] && echo "$1" || echo 0)" ]
 }
 
+# expect_seconds LOW HIGH: every attempt took at least LOW seconds, and less than HIGH.
+expect_seconds() {
+  awk -F '[:,]' -v low="$1" -v high="$2" '
+    /"seconds"/ { seen = 1; if ($2 + 0 < low || $2 + 0 >= high) { print; wrong = 1 } }
+    END { exit wrong || !seen }' results/verdict.json
+}
+
 echo id,name > batch.csv
 
 # Each team is one combination of a way to leave work to another process, how long that process
@@ -101,6 +108,77 @@ END
   for output in results/*.log; do cmp expected "$output"; done
   [ "$(grep -cF '(rejected, rejected, rejected)' out)" = 40 ]
   expect_groups 120 exited
+done
+
+step='a rerun sees the finished work of what the earlier attempt left, and starts once that is done'
+register 1 30 ads <<'END'
+if [ -e tried ]; then test -e finished; exit; fi
+touch tried
+(sleep 0.5; touch finished) &
+exit 1
+END
+expect_exit 0
+grep -qF 'flaky  (rejected, passed)' out
+expect_groups 2 exited
+expect_seconds 0 2
+
+step='what is left after 2 seconds is killed, and the check has still passed'
+register 1 30 ads <<'END'
+(sleep 1; echo 'in time'; sleep 2; echo 'too late'; sleep 60) &
+exit 0
+END
+expect_exit 0
+grep -qF 'passed  (passed)' out
+[ "$(cat results/ads.1.log)" = 'in time' ]
+expect_groups 1 killed
+expect_seconds 2 4
+
+step='an attempt with a process running at its limit has timed out, whatever the check exited with'
+register 1 1 0 1 5 <<'END'
+exec 9> "$TEAM.lock"
+flock -n 9 || exit 7
+sleep 60 &
+exit "$TEAM"
+END
+expect_exit 1
+[ "$(grep -cF 'timed_out  (timed_out, timed_out)' out)" = 3 ]
+expect_groups 6 killed
+expect_seconds 1 2
+
+step='so has one whose leftover ignores SIGTERM, prints nowhere, and ends within the 2 seconds'
+register 0 1 ads <<'END'
+trap '' TERM
+sleep 1.5 > /dev/null 2>&1 &
+exit 0
+END
+expect_exit 1
+grep -qF 'timed_out  (timed_out)' out
+
+step='a check that leaves nothing behind is not waited for'
+echo 'exit 1' | register 99 30 ads
+started=$(date +%s)
+expect_exit 1
+[ $(($(date +%s) - started)) -lt 10 ]
+expect_groups 100 exited
+
+for signal in TERM KILL; do
+  step="SIG$signal to the runner during the wait ends what was left, and leaves no verdict"
+  rm -f ready
+  register 1 30 ads <<'END'
+exec 9> lock
+flock 9
+exec > >(cat; touch ready; sleep 60)  # cat ends when the check has exited.
+exit 0
+END
+  "$PROGRAM" --registry teams.json --out results batch.csv > out 2> err &
+  runner=$!
+  timeout 20 sh -c 'until [ -e ready ]; do sleep 0.05; done'
+  kill -"$signal" "$runner"
+  code=0
+  wait "$runner" || code=$?
+  [ "$(kill -l "$code")" = "$signal" ]
+  flock -w 10 lock true
+  [ ! -e results/verdict.json ]
 done
 
 trap - EXIT
