@@ -1,19 +1,7 @@
 # Notes
 
 ## Open questions about the spec
-- **Is a hung check rerun?** The spec's rules rerun only a rejection, but its advice speaks of a
-  hung attempt's rerun. So a hang is rerun too, which shows its owners whether it repeats. No later
-  pass makes up for it: one timeout or crash in any attempt blocks the release.
-- **Do reruns stop at the first pass?** The spec says "rerun a configured number of times", so they
-  don't. A check that passes a rerun and hangs in the next one blocks the release.
-- **What tells a rejection from a crash?** Exit code 0 passes and 1 rejects. Any other code, a
-  signal, or a command that can't start is a crash, and is never rerun. A check that dies with code
-  1, as Python does at an exception, can't be told from one that rejects.
-- **Can a team that isn't required block the release?** The spec says that a timeout or a crash
-  blocks it, but also speaks of required teams. Here only a required team blocks it, and a team is
-  required unless it says otherwise.
-- **How is a flaky check reported to its owners?** The spec names no channel. The verdict and the
-  log name the owners, and the registry may give a command that delivers the news.
+None.
 
 ## Rules that must always hold
 1. A batch is released only when every required team ends as passed or flaky.
@@ -28,6 +16,16 @@
 8. A check that leaves nothing behind isn't waited for.
 
 ## Other rules
+- A hung check is rerun, like one that rejects. No later pass makes up for it: one timeout or crash
+  in any of a required team's attempts blocks the release.
+- Reruns don't stop at the first pass. A check that passes a rerun and hangs in the next one has
+  timed out.
+- Exit code 0 passes and 1 rejects, even from a check that dies with 1, as Python does at an
+  exception. Any other code, a signal, or a command that can't start is a crash, and is never rerun.
+- Only a required team can block the release, even by a timeout or a crash. A team is required
+  unless it says otherwise.
+- A flaky check's owners are named in the verdict and the log, and the registry may give a command
+  that delivers the news.
 - At its time limit a group gets SIGTERM, and SIGKILL 2 seconds later. It has timed out whatever it
   then exits with.
 - So has a check whose exit the runner only sees after the limit, as when the runner was suspended.
