@@ -15,6 +15,21 @@ fn run_one_team(reruns: Size) -> TeamRun {
   run_checks(Registry { reruns, teams: [team] }, "batch", Results.create("out"))[0]
 }
 
+// Starting and ending a fake check take a few milliseconds.
+fn took(attempt: Attempt, time: Duration) -> Bool { time <= attempt.duration < time + 50ms }
+
+test "a hung group gets SIGTERM at its limit" {
+  Exec.register("check", Script { ..hangs, ignores_signals: false })
+  expect took(run_one_team(reruns: 0).attempts[0], 1m)
+  expect Exec.signals[0] == :term
+}
+
+test "a group that ignores SIGTERM gets SIGKILL 2 seconds later, in every attempt" {
+  Exec.register("check", hangs)
+  expect run_one_team(reruns: 1).attempts.count(attempt => took(attempt, 1m + 2s)) == 2
+  expect Exec.signals.filter(signal => signal != :cont) == [:term, :kill, :term, :kill]
+}
+
 test "a hung attempt's group is killed, and has ended, before its rerun starts" {
   Exec.register("check", hangs)
   run = run_one_team(reruns: 2)
@@ -48,12 +63,13 @@ test "a pass after a hang still blocks the release" {
   expect run.blocks_release()
 }
 
-test "a group that survives being killed isn't rerun" {
+test "a group that's still running 10 seconds after SIGKILL isn't rerun" {
   Exec.register("check", hangs)
   for _ in 0..3 { Exec.signal.answer_next(:done) }  // SIGTERM, SIGCONT and SIGKILL do nothing.
   run = run_one_team(reruns: 2)
   expect run.attempts.map(attempt => (attempt.ending, attempt.group))
     == [(:timed_out, :still_running)]
+  expect took(run.attempts[0], 1m + 2s + 10s)
   expect Exec.spawn.calls.size == 1
 }
 

@@ -154,6 +154,20 @@ END
 expect_exit 1
 grep -qF 'timed_out  (timed_out)' out
 
+step='at its limit a group has 2 seconds to clean up, even after the check itself has ended'
+register 0 1 check helper <<'END'
+work() {
+  trap 'sleep 1; echo "in time"; sleep 2; echo "too late"' TERM
+  sleep 60 &
+  wait
+}
+if [ "$TEAM" = check ]; then work; else work & wait; fi
+END
+expect_exit 1
+for name in check helper; do [ "$(cat "results/$name.1.log")" = 'in time' ]; done
+expect_groups 2 killed
+expect_seconds 3 5
+
 step='a check that leaves nothing behind is not waited for'
 echo 'exit 1' | register 99 30 ads
 started=$(date +%s)
