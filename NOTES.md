@@ -14,6 +14,7 @@ None.
 7. An attempt's saved output has all that its processes printed, if they finish within 2 seconds of
    the check's exit and within its time limit.
 8. A check that leaves nothing behind isn't waited for.
+9. A saved verdict is whole, and so is every output that it names, even after a power cut.
 
 ## Other rules
 - A hung check is rerun, like one that rejects. No later pass makes up for it: one timeout or crash

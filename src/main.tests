@@ -5,7 +5,7 @@ import json
 import sim
 import tasks
 import server/scenarios {
-  CommandResult, read_file, run_command, set_disk_fault, start_command, write_file,
+  CommandResult, power_loss, read_file, run_command, set_disk_fault, start_command, write_file,
 }
 import ./registry { Team }
 
@@ -246,6 +246,25 @@ test "whatever fails, a rejected batch isn't released" with scenarios {
       expect report.teams[1].attempts.all(attempt => attempt.outcome is not :passed)
       for listed in report.teams {
         expect listed.attempts.all(attempt => read_file("out/{attempt.output}") is not none)
+      }
+    }
+  })
+}
+
+test "whatever fails, a verdict that survives a power cut has all of its outputs" with scenarios {
+  with_registry(Registry { reruns: 1, teams: [team("a"), team("b")] }, () => {
+    for name in ["a", "b"] { Exec.register(name, passes) }
+    Exec.register_once("b", rejects)
+    exit_code = simulate(() => run_command(arguments).exit_code)
+    power_loss()
+
+    if exit_code == 0 { expect saved_report().decision is :release }
+    if read_file("out/verdict.json") is none { return }
+    for listed in saved_report().teams {
+      for attempt in listed.attempts {
+        // A fault may end a check partway through its output, but that one doesn't pass.
+        output = read_file("out/{attempt.output}")
+        expect if attempt.outcome is :passed { output == "fine\n" } else { output is not none }
       }
     }
   })

@@ -19,8 +19,19 @@ pub fn Results.create_output(self, team: TeamName, attempt_number: Int) -> io.Fi
   @folder.create_new(output_name(team, attempt_number), replacing: none)
 }
 
-// The outputs are synced first, so that a verdict never names one that a power cut has lost.
 pub fn Results.save_verdict(self, json_text: Str) {
+  claim never uses files except [io.Folder.sync_tree, io.Folder.save]
+
+  // The whole folder is synced first, so that a verdict never names an output that a power cut has
+  // lost.
+  claim before io.Folder.save(_, _, _, _, _) { io.Folder.sync_tree(path: "") returned _ }
+
+  claim if succeeds {
+    any io.Folder.save(_, name, contents, _, durable) returned _ {
+      name == "verdict.json" and contents == json_text.bytes and durable
+    }
+  }
+
   @folder.sync_tree()
   @folder.save("verdict.json", json_text)
 }
