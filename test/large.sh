@@ -18,8 +18,23 @@ mkdir started
   done
   echo ']}'
 } > many.json
-"$PROGRAM" --registry many.json --out many batch > out
+
+# They get the file descriptors that README.md asks for, of which only the hard limit matters.
+(
+  ulimit -n $((5 * teams + 30))
+  ulimit -Sn 64
+  "$PROGRAM" --registry many.json --out many batch > out
+)
 [ "$(grep -c '"verdict": "passed"' many/verdict.json)" = $teams ]
+
+# With too few, the checks that can't start have crashed, and every team is still listed. The others
+# keep running until the last one has been tried.
+echo "until [ -e starved/t$teams.1.log ]; do sleep 1; done" > meet.sh
+code=0
+(ulimit -n 100; "$PROGRAM" --registry many.json --out starved batch > out 2> err) || code=$?
+[ "$code" = 1 ]
+passed=$(grep -c '"verdict": "passed"' starved/verdict.json)
+[ "$(grep -c "couldn't start: too many files are open" starved/verdict.json)" = $((teams - passed)) ]
 
 cat > loud.json <<'END'
 {"reruns": 0, "teams": [
