@@ -5,6 +5,7 @@ import io
 import logging
 import tasks
 import ./gate { TeamRun }
+import ./orphans { Orphans }
 import ./processes
 import ./registry { Registry, Team }
 import ./results { Results }
@@ -26,6 +27,7 @@ type Runner {
   reruns: Size,
   results: read Results,
   runs: List<TeamRun>,
+  orphans: Orphans,
   checks: Children<Int> = Children.new(0),
   running: Map<Int, Running> = Map(),
   due_to_start: Deque<Int> = Deque(),
@@ -41,7 +43,7 @@ pub fn run_checks(registered: Registry, batch: Str, results: Results) -> List<Te
   claim if succeeds { has_teams(result, registered.teams) }
 
   runs = registered.teams.map(team => TeamRun { team })
-  var runner = Runner { batch, reruns: registered.reruns, results, runs }
+  var runner = Runner { batch, reruns: registered.reruns, results, runs, orphans: Orphans.adopt() }
   runner.run_to_end() catch e {
     tasks.uncanceled(forever, () => runner.stop_checks())
     fail e
@@ -106,7 +108,8 @@ fn Runner.finish_attempt(edit self, index: Int, run: exec.RunResult) {
   running = @running.swap_remove(index) else panic("an attempt ends once, after it has started")
   edit team_run = @runs[index]
   duration = Clock.monotonic() - running.started
-  attempt = processes.attempt_of(run, duration, team_run.team.timeout_seconds)
+  var attempt = processes.attempt_of(run, duration, team_run.team.timeout_seconds)
+  if @orphans.may_be_from(run) { attempt.group = :still_running }
   team_run.attempts.push(attempt)
   log_attempt(team_run.team.name, team_run.attempts.size, attempt)
 }

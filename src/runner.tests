@@ -73,6 +73,14 @@ test "a group that's still running 10 seconds after SIGKILL isn't rerun" {
   expect Exec.spawn.calls.size == 1
 }
 
+test "an attempt that got SIGKILL isn't rerun if an orphan is running, or may be" {
+  Exec.register("check", hangs)
+  Exec.adopted.answer_next(:ok([7]))
+  Exec.adopted.answer_next(:ok([7]))
+  Exec.adopted.answer_next(each(:ok([7, 8]), :failed(:busy)))
+  expect run_one_team(reruns: 5).attempts.map(attempt => attempt.group) == [:killed, :still_running]
+}
+
 // A fake start takes a few milliseconds, so the first checks end before the last have started.
 test "a time limit is enforced while other checks are still being started" {
   Exec.register("check", Script { steps: [:sleep(200ms)] })

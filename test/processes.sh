@@ -46,6 +46,29 @@ grep -qF '(rejected, rejected, rejected)' out
 [ "$(grep -c 'killed a process group' err)" = 3 ]
 flock -n lock true
 
+step='a hung check is not rerun beside a process that outlived the tracker of its group'
+cat > survive.sh <<'END'
+trap '' TERM
+for _ in $(seq 300); do [ -e seen ] || sleep 0.1; done
+END
+register 1 <<END
+$take_lock
+trap 'kill -KILL \$PPID' TERM
+setsid sh survive.sh > /dev/null 2>&1 &
+sleep 60 &
+wait
+END
+expect_exit 1
+touch seen
+flock -w 10 lock true
+grep -qF 'timed_out  (timed_out)' out
+grep -qF '"group": "still_running"' results/verdict.json
+
+step='a child that the runner inherited is not taken for such a process'
+printf 'trap "" TERM\nsleep 60\n' | register 0.5
+bash -c 'exec "$PROGRAM" --registry teams.json --out results batch 2> >(cat > err)' > out || true
+grep -qF '(timed_out, timed_out, timed_out)' out
+
 step='a check that exits with 0 when it is told to stop has not passed'
 register 1 <<'END'
 trap 'exit 0' TERM
