@@ -50,7 +50,11 @@ pub fn attempt_of(run: exec.RunResult, duration: Duration, limit: Duration) -> A
     (result.ending == :exited(code)) == (run.status == :exited(code) and duration <= limit)
   }
 
-  claim if run.stop_result == :timed_out { result.group is :still_running }
+  // Only a command that ran past its limit has timed out, so that no crash is rerun as a hang.
+  claim (result.ending is :timed_out)
+    == (run.status is :timed_out or (run.status is :exited(_) and duration > limit))
+
+  claim (result.group is :still_running) == (run.stop_result == :timed_out)
 
   ending: Ending = match run.status {
     // If the runner was held up, as by a slow disk, a command may outlast its limit unnoticed.

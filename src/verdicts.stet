@@ -43,6 +43,8 @@ pub table Verdict | accepts_batch: Bool {
 pub fn Attempt.outcome(self) -> Outcome {
   claim (result is :passed) == (@ending is :exited(0))
   claim (result is :rejected) == (@ending is :exited(1))
+  claim (result is :timed_out) == (@ending is :timed_out)
+  claim (result is :interrupted) == (@ending is :interrupted)
 
   match @ending {
     :exited(0) => :passed
@@ -53,9 +55,19 @@ pub fn Attempt.outcome(self) -> Outcome {
   }
 }
 
+// The rule for reruns. A check that rejected or hung at first is rerun, until it has had them all,
+// crashes or leaves a group running.
+pub spec fn earns_rerun(attempts: [Attempt], reruns: Int) -> Bool {
+  1 <= attempts.size <= reruns
+    and attempts[0].ending is :exited(1) | :timed_out
+    and attempts[attempts.size - 1].ending is :exited(0 | 1) | :timed_out
+    and attempts[attempts.size - 1].group is not :still_running
+}
+
 // Whether a check gets another attempt after these.
 pub fn needs_rerun(attempts: [Attempt], reruns: Size) -> Bool {
   require attempts.size > 0
+  claim result == earns_rerun(attempts, reruns)
 
   // A check never runs beside its earlier attempt, or more often than it's configured to.
   claim if result { attempts[attempts.size - 1].group is not :still_running }
@@ -93,6 +105,13 @@ pub fn verdict_of(attempts: [Attempt]) -> Verdict {
   claim (result is :rejected) == (always_answered(attempts) and not ever_passed(attempts))
   claim (result is :flaky)
     == (always_answered(attempts) and ever_passed(attempts) and ever_rejected(attempts))
+
+  // Unless the run was stopped, one crash decides the verdict, or else one timeout.
+  claim if attempts.all(attempt => attempt.ending is not :interrupted) {
+    crashed = any attempt in attempts { attempt.ending is not :exited(0 | 1) | :timed_out }
+    hung = any attempt in attempts { attempt.ending is :timed_out }
+    (result is :crashed) == crashed and (result is :timed_out) == (hung and not crashed)
+  }
 
   if attempts.is_empty() or has_outcome(attempts, :interrupted) { return :interrupted }
   if has_outcome(attempts, :crashed) { return :crashed }
