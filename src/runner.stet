@@ -9,7 +9,7 @@ import ./orphans { Orphans }
 import ./processes
 import ./registry { Registry, Team }
 import ./results { Results }
-import ./verdicts { Attempt }
+import ./verdicts { Attempt, earns_rerun }
 
 // An attempt that hasn't ended. The runner copies its output to the file. If the check wrote there
 // itself, a script's `> /dev/stderr` would truncate it.
@@ -21,7 +21,7 @@ pub Interrupted is Shown {
   fn text(self) -> LogLine { "the run was stopped" }
 }
 
-// A team is known by its position in `runs`, and has at most one attempt running.
+// A team is known by its position in `runs`.
 type Runner {
   batch: Str,
   reruns: Size,
@@ -30,7 +30,23 @@ type Runner {
   orphans: Orphans,
   checks: Children<Int> = Children.new(0),
   running: Map<Int, Running> = Map(),
-  due_to_start: Deque<Int> = Deque(),
+  due_to_start: Deque<Int>,
+}
+  claim every run in @runs { earned_each_rerun(run.attempts, @reruns) }
+  claim @due_to_start.all(index => 0 <= index < @runs.size)
+
+  // A team that's owed an attempt is either due to start or running, once. No other team is either.
+  claim every index, run in @runs {
+    @due_to_start.count(due => due == index) + (if @running.has(index) { 1 } else { 0 })
+      == if is_owed_attempt(run.attempts, @reruns) { 1 } else { 0 }
+  }
+
+spec fn earned_each_rerun(attempts: [Attempt], reruns: Int) -> Bool {
+  every count in 1..attempts.size { earns_rerun(attempts[..count], reruns) }
+}
+
+spec fn is_owed_attempt(attempts: [Attempt], reruns: Int) -> Bool {
+  attempts.size == 0 or earns_rerun(attempts, reruns)
 }
 
 spec fn has_teams(runs: [TeamRun], teams: [Team]) -> Bool {
@@ -42,8 +58,24 @@ spec fn has_teams(runs: [TeamRun], teams: [Team]) -> Bool {
 pub fn run_checks(registered: Registry, batch: Str, results: Results) -> List<TeamRun> {
   claim if succeeds { has_teams(result, registered.teams) }
 
+  // Every team got a first attempt, each rerun that the rule gives it, and no other.
+  claim if succeeds {
+    every run in result {
+      earned_each_rerun(run.attempts, registered.reruns)
+        and not is_owed_attempt(run.attempts, registered.reruns)
+    }
+  }
+
   runs = registered.teams.map(team => TeamRun { team })
-  var runner = Runner { batch, reruns: registered.reruns, results, runs, orphans: Orphans.adopt() }
+  var runner = Runner {
+    batch,
+    reruns: registered.reruns,
+    results,
+    runs,
+    orphans: Orphans.adopt(),
+    due_to_start: Deque.of(List.filled_by(runs.size, index => index)),
+  }
+
   runner.run_to_end() catch e {
     tasks.uncanceled(forever, () => runner.stop_checks())
     fail e
@@ -53,9 +85,8 @@ pub fn run_checks(registered: Registry, batch: Str, results: Results) -> List<Te
 }
 
 fn Runner.run_to_end(edit self) {
-  for index in 0..@runs.size { @due_to_start.push_back(index) }
-  while not (@due_to_start.is_empty() and @checks.is_empty()) {
-    if @due_to_start.pop_front() is some(index) {
+  while not (@due_to_start.is_empty() and @running.is_empty()) {
+    if @due_to_start.first() is some(index) {
       @start_attempt(index)
 
       // Starts take time, and time limits are only enforced, and output only read, in a wait.
@@ -81,8 +112,11 @@ fn Runner.stop_checks(edit self) {
 }
 
 fn Runner.start_attempt(edit self, index: Int) {
+  proved require @due_to_start.first() == index
+
   TeamRun { team, attempts } = @runs[index]
   output = @results.create_output(team.name, attempts.size + 1)
+  @due_to_start.pop_front()
   @running[index] = Running { output, started: Clock.monotonic() }
   child = processes.start_check(team.command, @batch)
   stop = exec.StopOptions { grace: processes.grace }
@@ -97,10 +131,7 @@ fn Runner.handle(edit self, event: children.Event<Int>) {
     :writable(_) => panic("a check is sent no input")
 
     // Only this makes a rerun due, and it comes once the whole group has ended.
-    :exited(index, run) => {
-      @finish_attempt(index, run)
-      if verdicts.needs_rerun(@runs[index].attempts, @reruns) { @due_to_start.push_back(index) }
-    }
+    :exited(index, run) => @finish_attempt(index, run)
   }
 }
 
@@ -112,6 +143,7 @@ fn Runner.finish_attempt(edit self, index: Int, run: exec.RunResult) {
   if @orphans.may_be_from(run) { attempt.group = :still_running }
   team_run.attempts.push(attempt)
   log_attempt(team_run.team.name, team_run.attempts.size, attempt)
+  if verdicts.needs_rerun(team_run.attempts, @reruns) { @due_to_start.push_back(index) }
 }
 
 fn log_attempt(team: Str, number: Int, attempt: Attempt) {
