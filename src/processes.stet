@@ -17,6 +17,8 @@ fn with_arguments(command: CommandLine, extra_arguments: [Text]) -> exec.Command
 }
 
 pub fn start_check(command: CommandLine, batch: Str) -> exec.StartResult {
+  claim before exec.start(_, options) { options.group is :tree(wait) and wait == 2s }
+
   options = exec.Start {
     output: :pipe,
     error: :same_as_output,

@@ -53,6 +53,18 @@ spec fn has_teams(runs: [TeamRun], teams: [Team]) -> Bool {
   runs.size == teams.size and every index in 0..runs.size { runs[index].team == teams[index] }
 }
 
+// Whether `Children` has reported the end of a team's attempt, and of its whole group.
+spec fn group_has_ended(index: Int) -> Bool {
+  any Children<Int>.next(_) returned event {
+    event is some(:exited(key, run)) and key == index and run.stop_result != :timed_out
+  }
+}
+
+// Whether that came after each attempt that the team has started.
+spec fn every_group_has_ended(index: Int) -> Bool {
+  after Runner.start_attempt(_, started) returned _ { started != index or group_has_ended(index) }
+}
+
 // Returns once every check has ended, with the teams in the registry's order. It fails if the
 // task is canceled or an output can't be written, after stopping the checks that are left.
 pub fn run_checks(registered: Registry, batch: Str, results: Results) -> List<TeamRun> {
@@ -65,6 +77,10 @@ pub fn run_checks(registered: Registry, batch: Str, results: Results) -> List<Te
         and not is_owed_attempt(run.attempts, registered.reruns)
     }
   }
+
+  // No attempt starts beside an earlier one of its team.
+  claim before Runner.start_attempt(_, index) { every_group_has_ended(index) }
+  claim never uses exec.start except [Runner.start_attempt]
 
   runs = registered.teams.map(team => TeamRun { team })
   var runner = Runner {
@@ -86,6 +102,8 @@ pub fn run_checks(registered: Registry, batch: Str, results: Results) -> List<Te
 
 fn Runner.run_to_end(edit self) {
   while not (@due_to_start.is_empty() and @running.is_empty()) {
+    invariant @due_to_start.all(index => every_group_has_ended(index))
+
     if @due_to_start.first() is some(index) {
       @start_attempt(index)
 
@@ -96,7 +114,11 @@ fn Runner.run_to_end(edit self) {
     }
 
     if tasks.is_canceled() { fail Interrupted {} }
-    while @checks.next() is some(event) { @handle(event) }
+    while @checks.next() is some(event) {
+      invariant @due_to_start.all(index => every_group_has_ended(index))
+
+      @handle(event)
+    }
   }
 }
 
@@ -114,6 +136,19 @@ fn Runner.stop_checks(edit self) {
 fn Runner.start_attempt(edit self, index: Int) {
   proved require @due_to_start.first() == index
 
+  // One check is started. It's this team's, and its events will carry this team's index.
+  claim exec.start.calls.size <= 1
+  claim before processes.start_check(command, batch) {
+    command == (old @runs)[index].team.command and batch == old @batch
+  }
+
+  claim before Children<Int>.add(_, key, _, limit, stop) {
+    key == index
+      and limit == (old @runs)[index].team.timeout_seconds
+      and stop.signal is :term
+      and stop.grace == 2s
+  }
+
   TeamRun { team, attempts } = @runs[index]
   output = @results.create_output(team.name, attempts.size + 1)
   @due_to_start.pop_front()
@@ -129,8 +164,6 @@ fn Runner.handle(edit self, event: children.Event<Int>) {
   match event {
     :output(index, bytes) | :error(index, bytes) => @running[index].output.add(bytes)
     :writable(_) => panic("a check is sent no input")
-
-    // Only this makes a rerun due, and it comes once the whole group has ended.
     :exited(index, run) => @finish_attempt(index, run)
   }
 }
