@@ -9,6 +9,7 @@ import ./registry { Registry }
 import ./report { Report }
 import ./results { Results }
 import ./runner
+import ./verdicts { always_answered, ever_passed }
 
 // Runs every consumer team's check against a candidate batch.
 // Exits with 0 to release the batch, and with 1 to hold it.
@@ -40,6 +41,27 @@ fn judge_batch(registered: Registry, batch: Str, results: Results) -> u8 {
       and Results.save_verdict returned _
   }
 
+  // No batch reaches a required team whose check never passed it, or ever hung or crashed on it.
+  claim if succeeds and result == 0 {
+    any runner.run_checks(_, checked, _) returned runs {
+      checked == batch
+        and runs.size == registered.teams.size
+        and every index, team in registered.teams {
+          if team.required {
+            ever_passed(runs[index].attempts) and always_answered(runs[index].attempts)
+          }
+        }
+    }
+  }
+
+  // What's saved is the report of this run.
+  claim before Results.save_verdict(_, saved) {
+    any runner.run_checks(_, _, _) returned runs { saved == Report(batch, runs).to_json() }
+  }
+
+  // Owners are sent to a verdict that's there.
+  claim before notices.report_flaky_checks(_, _, _) { Results.save_verdict returned _ }
+
   report = Report(batch, runner.run_checks(registered, batch, results))
   results.save_verdict(report.to_json())
   notices.report_flaky_checks(report, registered.notify, results.path)
@@ -48,6 +70,9 @@ fn judge_batch(registered: Registry, batch: Str, results: Results) -> u8 {
 }
 
 fn main() -> u8 {
+  // Once the arguments have been read, nothing else exits with 0.
+  claim if result == 0 { judge_batch returned 0 or cli.report called }
+
   options = cli.read<Options>("consumer-gate") catch e { return cli.report(e) }
   registered = registry.parse(io.read(options.registry.path())) catch e {
     return io.report(exit_not_started, "consumer-gate: can't use the registry: {e}")

@@ -65,10 +65,26 @@ spec fn every_group_has_ended(index: Int) -> Bool {
   after Runner.start_attempt(_, started) returned _ { started != index or group_has_ended(index) }
 }
 
+// Whether each exit code on a team's record is one that `Children` reported for that team.
+spec fn has_reported_codes(runs: [TeamRun]) -> Bool {
+  every index, run in runs {
+    every attempt in run.attempts {
+      if attempt.ending is :exited(code) { has_exited_with(index, code) }
+    }
+  }
+}
+
+spec fn has_exited_with(index: Int, code: Int) -> Bool {
+  any Children<Int>.next(_) returned event {
+    event is some(:exited(key, run)) and key == index and run.status == :exited(code)
+  }
+}
+
 // Returns once every check has ended, with the teams in the registry's order. It fails if the
 // task is canceled or an output can't be written, after stopping the checks that are left.
 pub fn run_checks(registered: Registry, batch: Str, results: Results) -> List<TeamRun> {
   claim if succeeds { has_teams(result, registered.teams) }
+  claim if succeeds { has_reported_codes(result) }
 
   // Every team got a first attempt, each rerun that the rule gives it, and no other.
   claim if succeeds {
@@ -101,8 +117,12 @@ pub fn run_checks(registered: Registry, batch: Str, results: Results) -> List<Te
 }
 
 fn Runner.run_to_end(edit self) {
+  proved require @runs.all(run => run.attempts.is_empty())
+  claim if succeeds { has_reported_codes(@runs) }
+
   while not (@due_to_start.is_empty() and @running.is_empty()) {
     invariant @due_to_start.all(index => every_group_has_ended(index))
+    invariant has_reported_codes(@runs)
 
     if @due_to_start.first() is some(index) {
       @start_attempt(index)
@@ -116,6 +136,7 @@ fn Runner.run_to_end(edit self) {
     if tasks.is_canceled() { fail Interrupted {} }
     while @checks.next() is some(event) {
       invariant @due_to_start.all(index => every_group_has_ended(index))
+      invariant has_reported_codes(@runs)
 
       @handle(event)
     }
