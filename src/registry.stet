@@ -47,6 +47,17 @@ pub spec fn has_distinct_names(teams: [Team]) -> Bool {
 pub fn parse(source: [u8]) -> Registry {
   claim if succeeds { result.teams.size > 0 and has_distinct_names(result.teams) }
 
+  // One that decodes is used just as it was read, and is refused for no other reason.
+  claim json.decode_strict<Registry>.calls.size == 1
+  claim every json.decode_strict<Registry>(decoded_from, _, _) returned decoded {
+    decoded_from == source
+      and if decoded.teams.size > 0 and has_distinct_names(decoded.teams) {
+        succeeds and result == decoded
+      } else {
+        fails
+      }
+  }
+
   registry = json.decode_strict<Registry>(source) catch e { fail Invalid.malformed(e) }
 
   // With no teams, every batch would be released unchecked.

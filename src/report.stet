@@ -31,15 +31,30 @@ pub data AttemptReport is Json {
 }
 
 pub fn Report.new(batch: Str, runs: [TeamRun]) -> Report {
-  claim result.decision == gate.decide(runs)
+  claim result.batch == batch and result.decision == gate.decide(runs)
+  claim result.blocked_by
+    == runs
+      .filter(run => run.team.required and run.verdict() is not :passed | :flaky)
+      .map(run => run.team.name)
 
   // Each team is listed in its place, with its own verdict and all of its attempts.
   claim result.teams.size == runs.size
   claim every index, run in runs {
     listed = result.teams[index]
     listed.name == run.team.name
+      and listed.owners == run.team.owners
+      and listed.required == run.team.required
       and listed.verdict == run.verdict()
       and listed.attempts.size == run.attempts.size
+  }
+
+  claim every index, run in runs {
+    every at, attempt in run.attempts {
+      listed = result.teams[index].attempts[at]
+      listed.outcome == attempt.outcome()
+        and listed.group == attempt.group
+        and listed.output == output_name(run.team.name, at + 1)
+    }
   }
 
   Report {
