@@ -4,6 +4,7 @@ import exec { Script, ScriptStep }
 import json
 import sim
 import tasks
+import unix { SignalKind }
 import server/scenarios {
   CommandResult, power_loss, read_file, run_command, set_disk_fault, start_command, write_file,
 }
@@ -206,12 +207,13 @@ test "the verdict matches a simple model" (plans: Plans, reruns: Reruns) with sc
 }
 
 test "a signal kills every group, and leaves no verdict" with scenarios {
+  (signal, exit_code): (SignalKind, Int) = each((:hup, 129), (:int, 130), (:term, 143))
   with_registry(Registry { reruns: 2, teams: [team("a"), team("b", required: false)] }, () => {
     for name in ["a", "b"] { Exec.register(name, hangs) }
     process = start_command(arguments)
     scenarios.wait(5s)
-    process.signal(:term)
-    expect process.wait_for_exit(3s) == 143
+    process.signal(signal)
+    expect process.wait_for_exit(3s) == exit_code
     for name in ["a", "b"] {
       expect process.stderr().contains("killed a process group team=\"{name}\" attempt=1")
       expect read_file("out/{name}.1.log") == "reading\n"
@@ -219,6 +221,32 @@ test "a signal kills every group, and leaves no verdict" with scenarios {
     }
 
     expect read_file("out/verdict.json") is none
+  })
+}
+
+test "a signal while the checks are being started starts no more of them" with scenarios {
+  with_teams(List.filled_by(60, index => Team { ..team("t{index}"), command: ["check"] }), () => {
+    Exec.register("check", hangs)
+    process = start_command(arguments)
+    scenarios.wait(30ms)
+    started = Exec.calls.count(words => words[0] == "check")
+    expect 0 < started < 50
+    process.signal(:term)
+    expect process.wait_for_exit(3s) == 143
+    expect Exec.calls.count(words => words[0] == "check") <= started + 1  // One may be under way.
+    expect read_file("out/verdict.json") is none
+  })
+}
+
+test "after a signal, the runner waits long enough to name a group that survives" with scenarios {
+  with_teams([team("a")], () => {
+    Exec.register("a", hangs)
+    process = start_command(arguments)
+    scenarios.wait(5s)
+    for _ in 0..3 { Exec.signal.answer_next(:done) }  // SIGTERM, SIGCONT and SIGKILL do nothing.
+    process.signal(:term)
+    expect process.wait_for_exit(13s) == 143
+    expect process.stderr().contains(`still running after SIGKILL team="a" attempt=1`)
   })
 }
 
@@ -295,6 +323,18 @@ test "the notify command is run once for each flaky team" with scenarios {
     expect run.exit_code == 0 and not run.stderr.contains("error")
     expect Exec.calls.filter(words => words[0] == "tell").map(words => words.join(" ")).sorted()
       == ["tell -q a out ann bo", "tell -q c out c@example.com"]
+  })
+}
+
+test "a notify command gets one minute, and its output is discarded" with scenarios {
+  (run_time, errors) = each((59s, 0), (61s, 1))
+  with_three_teams(notify: ["tell"], () => {
+    for name in ["a", "b", "c"] { Exec.register(name, passes) }
+    Exec.register_once("a", rejects)
+    Exec.register("tell", Script { steps: [:stdout("sending\n"), :sleep(run_time)] })
+    run = run_command(arguments)
+    expect run.exit_code == 0 and run.stderr.count("weren't told") == errors
+    expect not (run.stdout + run.stderr).contains("sending")
   })
 }
 

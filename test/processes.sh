@@ -104,6 +104,29 @@ expect_exit 0
 timeout 20 sh -c 'until [ -e delivered ]; do sleep 0.05; done'
 [ "$(grep -c 'killed\|error' err)" = 0 ]
 
+step='a check gets no input'
+echo 'cat' | register 30
+echo 'for the runner' | expect_exit 0
+[ ! -s results/ads.1.log ]
+
+step='a check whose exit is only seen after its limit has timed out'
+register 2 <<'END'
+touch started
+until [ -e suspended ]; do sleep 0.05; done
+END
+"$PROGRAM" --registry teams.json --out results batch > out 2> err &
+runner=$!
+timeout 20 sh -c 'until [ -e started ]; do sleep 0.05; done'
+sleep 0.3
+kill -STOP "$runner"
+touch suspended
+sleep 2
+kill -CONT "$runner"
+code=0
+wait "$runner" || code=$?
+[ "$code" = 1 ]
+grep -qF '(timed_out, passed, passed)' out
+
 step='a check cannot gain privileges'
 echo 'grep -q "^NoNewPrivs:.1" /proc/self/status' | register 30
 expect_exit 0
