@@ -71,7 +71,7 @@ fn judge_batch(registered: Registry, batch: Str, results: Results) -> u8 {
 
 fn main() -> u8 {
   // Once the arguments have been read, nothing else exits with 0.
-  claim if result == 0 { judge_batch returned 0 or cli.report called }
+  claim if result == 0 { judge_batch returned 0 or cli.read<Options> failed _ }
 
   options = cli.read<Options>("consumer-gate") catch e { return cli.report(e) }
   registered = registry.parse(io.read(options.registry.path())) catch e {

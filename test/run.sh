@@ -33,6 +33,12 @@ echo name > bad.csv
 expect_exit 1 "$PROGRAM" --registry teams.json --out bad bad.csv
 expect_text out 'hold: blocked by ads'
 
+# After --, a batch's name isn't taken for an option.
+sed 's/"^id,"/"--", "^id,"/' teams.json > dashes.json
+echo name > ./--help
+expect_exit 1 "$PROGRAM" --registry dashes.json --out dashes -- --help
+expect_text out 'rejected'
+
 expect_exit 2 "$PROGRAM" --registry missing.json --out unused bad.csv
 expect_text err 'no such file or folder'
 
