@@ -89,6 +89,13 @@ test "a bad registry, folder or location starts no check" with scenarios {
   })
 }
 
+test "a batch that's named like a request for help isn't released" with scenarios {
+  with_teams([team("ads")], () => {
+    Exec.register("ads", rejects)
+    expect run_command("--registry teams.json --out out {each("-h", "--help")}").exit_code == 2
+  })
+}
+
 test "of two runs that are given one folder, only one uses it" with scenarios {
   with_teams([team("ads")], () => {
     Exec.register("ads", passes)
