@@ -70,8 +70,14 @@ fn judge_batch(registered: Registry, batch: Str, results: Results) -> u8 {
 }
 
 fn main() -> u8 {
-  // Once the arguments have been read, nothing else exits with 0.
-  claim if result == 0 { judge_batch returned 0 or cli.read<Options> failed _ }
+  // Nothing else exits with 0, apart from a lone argument such as `--help`, which names no batch.
+  claim if result == 0 {
+    judge_batch returned 0 or any Env.args returned arguments { arguments.size == 1 }
+  }
+
+  // That's the only way out. `cli.read` would quit with 0 if it printed the help itself.
+  claim never uses Exit.quit except [cli.read]
+  claim before cli.read<Options>(_, _, _, _, prints_help) { not prints_help }
 
   options = cli.read<Options>("consumer-gate") catch e { return cli.report(e) }
   registered = registry.parse(io.read(options.registry.path())) catch e {
