@@ -69,6 +69,16 @@ fn judge_batch(registered: Registry, batch: Str, results: Results) -> u8 {
   if report.decision is :release { exit_release } else { exit_hold }
 }
 
+// Among other arguments, `--help` may be a batch's name, and exiting with 0 would release it.
+fn report_usage(problem: cli.Error) -> u8 {
+  claim if result == 0 {
+    any Env.args returned arguments { arguments.size == 1 }
+  }
+
+  exit_code = cli.report(problem)
+  if Env.args().size == 1 { exit_code } else { exit_not_started }
+}
+
 fn main() -> u8 {
   // Nothing else exits with 0, apart from a lone argument such as `--help`, which names no batch.
   claim if result == 0 {
@@ -79,7 +89,10 @@ fn main() -> u8 {
   claim never uses Exit.quit except [cli.read]
   claim before cli.read<Options>(_, _, _, _, prints_help) { not prints_help }
 
-  options = cli.read<Options>("consumer-gate") catch e { return cli.report(e) }
+  options = cli.read<Options>("consumer-gate", prints_help: false) catch e {
+    return report_usage(e)
+  }
+
   registered = registry.parse(io.read(options.registry.path())) catch e {
     return io.report(exit_not_started, "consumer-gate: can't use the registry: {e}")
   }
