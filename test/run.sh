@@ -39,6 +39,16 @@ echo name > ./--help
 expect_exit 1 "$PROGRAM" --registry dashes.json --out dashes -- --help
 expect_text out 'rejected'
 
+# Nor does a check take it for one. Given --help, grep would exit with 0.
+expect_exit 1 "$PROGRAM" --registry teams.json --out option -- --help
+expect_text out 'rejected'
+
+# A check has no input, so this one would find a piped batch empty, and so in order.
+sed 's/"grep", "^id,"/"sort", "-c"/' teams.json > sorted.json
+for stream in - /dev/stdin; do
+  printf 'b\na\n' | expect_exit 2 "$PROGRAM" --registry sorted.json --out piped "$stream"
+done
+
 expect_exit 2 "$PROGRAM" --registry missing.json --out unused bad.csv
 expect_text err 'no such file or folder'
 
