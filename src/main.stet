@@ -89,6 +89,9 @@ fn main() -> u8 {
   claim never uses Exit.quit except [cli.read]
   claim before cli.read<Options>(_, _, _, _, prints_help) { not prints_help }
 
+  // No check is given a location that it could take for an option.
+  claim before judge_batch(_, batch, _) { not batch.starts_with("-") }
+
   options = cli.read<Options>("consumer-gate", prints_help: false) catch e {
     return report_usage(e)
   }

@@ -96,6 +96,27 @@ test "a batch that's named like a request for help isn't released" with scenario
   })
 }
 
+test "a check is given the batch that was named, and never as an option" with scenarios {
+  start = each("", "./", "/data/", "s3://lake/", "@stage/", "-", "--")
+  location = start + each("h", "help", "version=2", "-7", "dev/stdin")
+  with_teams([team("ads")], () => {
+    Exec.register("ads", passes)
+    expect run_command("--registry teams.json --out out -- {location}").exit_code == 0
+    given = saved_report().batch
+    expect Exec.calls.has(["ads", given]) and not given.starts_with("-")
+    expect given == location or location.starts_with("-") and given == "./{location}"
+  })
+}
+
+test "a stream of the runner's, which no check can read, is refused as a batch" with scenarios {
+  location = each("-", "/dev/stdin", "/dev/fd/0", "/dev/fd/63", "/proc/self/fd/11")
+  with_teams([team("ads")], () => {
+    Exec.register("ads", passes)
+    expect run_command("--registry teams.json --out out {location}").exit_code == 2
+    expect not Exec.calls.any(words => words[0] == "ads")
+  })
+}
+
 test "of two runs that are given one folder, only one uses it" with scenarios {
   with_teams([team("ads")], () => {
     Exec.register("ads", passes)
