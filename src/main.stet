@@ -4,6 +4,7 @@
 import cli
 import io
 import sockets
+import ./locations { Location }
 import ./notices
 import ./registry { Registry }
 import ./report { Report }
@@ -22,9 +23,6 @@ data Options {
 Options is cli.Cli {
   registry as "--registry FILE", out as "--out FOLDER", batch as "BATCH"
 }
-
-// An empty one is most likely a shell variable that wasn't set.
-type Location = Text where not it.is_empty(), "can't be empty"
 
 // After a signal, this is long enough to kill every group and wait for it.
 const time_to_stop = 20s
@@ -105,7 +103,7 @@ fn main() -> u8 {
   }
 
   (exit_code, received) = sockets.until_signal([:int, :term, :hup], time_to_stop, () => {
-    judge_batch(registered, options.batch, results) catch e {
+    judge_batch(registered, locations.as_operand(options.batch), results) catch e {
       io.report(exit_unfinished, "consumer-gate: can't finish: {e}")
     }
   })
