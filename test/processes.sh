@@ -64,6 +64,21 @@ flock -w 10 lock true
 grep -qF 'timed_out  (timed_out)' out
 grep -qF '"group": "still_running"' results/verdict.json
 
+step='such a process does not cost another team its reruns'
+rm -r seen results
+printf 'trap "" TERM\nsleep 60\n' > later.sh
+cat > teams.json <<'END'
+{"reruns": 1, "teams": [
+  {"name": "ads", "owners": ["ann"], "command": ["sh", "check.sh"], "timeout_seconds": 1},
+  {"name": "later", "owners": ["bo"], "command": ["sh", "later.sh"], "timeout_seconds": 3}
+]}
+END
+expect_exit 1
+touch seen
+flock -w 10 lock true
+grep -q '^ads .* (timed_out)' out
+grep -q '^later .* (timed_out, timed_out)' out
+
 step='a child that the runner inherited is not taken for such a process'
 printf 'trap "" TERM\nsleep 60\n' | register 0.5
 bash -c 'exec "$PROGRAM" --registry teams.json --out results batch 2> >(cat > err)' > out || true
