@@ -1,5 +1,5 @@
 // These tests look at the calls that the runner makes to start and kill processes.
-import exec { FakeExec, FakeStreams, Script, Scripts }
+import exec { FakeExec, FakeStreams, Orphan, Script, Scripts }
 import system { FakeDisk, FakeLog }
 import ./registry { Team }
 
@@ -10,9 +10,12 @@ with Exec, Scripts = FakeExec.new(),
 
 const hangs = Script { steps: [:sleep(24h)], ignores_signals: true }
 
+fn team(name: Str, limit: Duration) -> Team {
+  Team { name, owners: ["ann"], command: ["check"], timeout_seconds: limit }
+}
+
 fn run_one_team(reruns: Size) -> TeamRun {
-  team = Team { name: "ads", owners: ["ann"], command: ["check"], timeout_seconds: 1m }
-  run_checks(Registry { reruns, teams: [team] }, "batch", Results.create("out"))[0]
+  run_checks(Registry { reruns, teams: [team("ads", 1m)] }, "batch", Results.create("out"))[0]
 }
 
 // Starting and ending a fake check take a few milliseconds.
@@ -81,13 +84,26 @@ test "an attempt that got SIGKILL isn't rerun if an orphan is running, or may be
   expect run_one_team(reruns: 5).attempts.map(attempt => attempt.group) == [:killed, :still_running]
 }
 
+test "an orphan only counts against an attempt that had ended when it was first seen" {
+  // The owner's attempt is killed after 12 seconds. The other team's end before that, or after it.
+  teams = [team("owner", 10s), team("other", each(1s, 3s, 8s, 11s, 1m))]
+  Exec.register("check", hangs)
+  (runs, _) = tasks.all(
+    () => run_checks(Registry { reruns: 2, teams }, "batch", Results.create("out")),
+    () => {
+      _ = tasks.sleep(12s)
+      Exec.orphans.push(Orphan { pid: 900, is_running: true })
+    },
+  )
+
+  expect runs[0].attempts.map(attempt => attempt.group) == [:still_running]
+  expect runs[1].attempts.map(attempt => attempt.group) == [:killed, :killed, :killed]
+}
+
 // A fake start takes a few milliseconds, so the first checks end before the last have started.
 test "a time limit is enforced while other checks are still being started" {
   Exec.register("check", Script { steps: [:sleep(200ms)] })
-  teams = List.filled_by(100, index => {
-    Team { name: "t{index}", owners: ["ann"], command: ["check"], timeout_seconds: 20ms }
-  })
-
+  teams = List.filled_by(100, index => team("t{index}", 20ms))
   runs = run_checks(Registry { reruns: 0, teams }, "batch", Results.create("out"))
   expect runs.count(run => run.verdict() is :timed_out) == 100
   expect runs[0].attempts[0].group is :killed
