@@ -37,8 +37,8 @@ None.
 - A crash ends a team's attempts, and so does a group that's still running 10 seconds after SIGKILL.
 - A check's parent is the process that tracks its group. If that gets SIGKILL, processes that left
   the group may run on, even after the runner exits. The attempt has crashed or timed out, and isn't
-  rerun beside them. Nothing says whose they are, so while one runs, any team's hung attempt that
-  ends by SIGKILL is reported as `still_running`, and is its last.
+  rerun beside them. Nothing says whose they are, so any team's hung attempt that has just ended by
+  SIGKILL when one is first seen is reported as `still_running`, and is its last.
 - A check gets the runner's working folder and variables, and no input. It can't gain privileges, as
   with sudo, since the runner might then be unable to kill it.
 - A check's standard output and error go to one file, whose size has no limit.

@@ -2,24 +2,47 @@
 //
 // Each attempt's processes are tracked by a parent of its own. If that one gets SIGKILL, from the
 // check or from the kernel, the attempt seems to have been killed, though some of it may still run.
+import children { Children }
 import exec
 
 // A tracker survives every other signal.
 const sigkill = 9
 
-// `inherited` has the children that the runner began with, such as a shell's `> >(tee log)`.
-pub type Orphans { inherited: List<Int> }
+// Nothing says whose an orphan is, except that its tracker had ended by the time it was first seen.
+pub type Orphans {
+  // At first these are the children that the runner began with, such as a shell's `> >(tee log)`.
+  seen: Set<Int>,
+
+  // The teams whose tracker had ended at such a time, and whose attempt isn't recorded yet.
+  suspects: Set<Int> = Set(),
+}
 
 // From now on, a process that loses its tracker becomes the runner's own child.
 pub fn Orphans.adopt() -> Orphans {
   _ = Exec.adopt_orphans()  // If this fails, so does every `Exec.adopted`.
-  Orphans { inherited: if Exec.adopted() is :ok(ids) { ids } else { [] } }
+  Orphans { seen: if Exec.adopted() is :ok(ids) { Set.of(ids) } else { Set() } }
 }
 
-// Whether a run that was stopped may have left a process behind. Nothing says whose an orphan was,
-// so any of them counts, and so does a failure to list them.
-pub fn Orphans.may_be_from(self, run: exec.RunResult) -> Bool {
+// Whether a team's run that has just ended may have left a process behind. A failure to list them
+// counts too. `others` has the teams whose attempts in `checks` aren't recorded yet.
+pub fn Orphans.may_be_from(
+  edit self,
+  team: Int,
+  run: exec.RunResult,
+  checks: Children<Int>,
+  others: [Int],
+) -> Bool {
+  was_suspect = @suspects.swap_remove(team)
   if run.stop_result != :killed(sigkill) { return false }
+
   :ok(ids) = Exec.adopted() else return true
-  ids.any(id => not @inherited.has(id))
+  if ids.all(id => @seen.has(id)) { return was_suspect }
+
+  @seen.extend(ids)
+  for other in others {
+    is_tracked = checks.child(other) is some(tracker) and not Exec.has_ended(tracker)
+    if not is_tracked { @suspects.add(other) }
+  }
+
+  true
 }

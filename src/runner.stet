@@ -194,7 +194,7 @@ fn Runner.finish_attempt(edit self, index: Int, run: exec.RunResult) {
   edit team_run = @runs[index]
   duration = Clock.monotonic() - running.started
   var attempt = processes.attempt_of(run, duration, team_run.team.timeout_seconds)
-  if @orphans.may_be_from(run) { attempt.group = :still_running }
+  if @orphans.may_be_from(index, run, @checks, @running.keys()) { attempt.group = :still_running }
   team_run.attempts.push(attempt)
   log_attempt(team_run.team.name, team_run.attempts.size, attempt)
   if verdicts.needs_rerun(team_run.attempts, @reruns) { @due_to_start.push_back(index) }
