@@ -1,0 +1,80 @@
+#!/usr/bin/env python3
+# Runs the built program on checks that have a process which the runner can't end. Such an attempt
+# has to be reported as still running, and mustn't be rerun.
+import ctypes
+import fcntl
+import json
+import os
+import subprocess
+import time
+from concurrent.futures import ThreadPoolExecutor
+from pathlib import Path
+
+PTRACE_SEIZE = 0x4206
+PTRACE_O_TRACEEXIT = 0x40
+
+# The survivor ignores SIGTERM, and holds a lock for as long as it lives. It ends by itself once its
+# case is over, or after a minute.
+CHECK = """
+exec 9> lock
+flock -n 9 || exit 7
+{start} sh -c 'trap "" TERM; echo $$ > pid.new; mv pid.new pid; exec flock -w 60 over true' {output} &
+until [ -e ready ]; do sleep 0.05; done
+{ending}
+"""
+
+
+# Until this thread ends, the process stops on its way out, even after SIGKILL, with its files still
+# open. That's how one on a stuck disk behaves.
+def make_unkillable(pid):
+    libc = ctypes.CDLL(None, use_errno=True)
+    if libc.ptrace(PTRACE_SEIZE, pid, None, ctypes.c_void_p(PTRACE_O_TRACEEXIT)) != 0:
+        raise OSError(ctypes.get_errno(), "can't trace the check's process")
+
+
+def is_locked(path):
+    with open(path) as file:
+        try:
+            fcntl.flock(file, fcntl.LOCK_EX | fcntl.LOCK_NB)
+        except BlockingIOError:
+            return True
+    return False
+
+
+def try_case(number, is_stuck, ending, start, output):
+    folder = Path(f"case-{number}")
+    folder.mkdir()
+    check = CHECK.format(start=start, output=output, ending=ending)
+    team = {"name": "ads", "owners": ["ann"], "command": ["sh", "-c", check], "timeout_seconds": 6}
+    (folder / "teams.json").write_text(json.dumps({"reruns": 1, "teams": [team]}))
+
+    with open(folder / "over", "w") as over, open(folder / "log", "w") as log:
+        fcntl.flock(over, fcntl.LOCK_EX)
+        command = [os.environ["PROGRAM"], "--registry", "teams.json", "--out", "out", "batch"]
+        runner = subprocess.Popen(command, cwd=folder, stdout=log, stderr=log)
+        while runner.poll() is None and not (folder / "pid").exists():
+            time.sleep(0.02)
+        if is_stuck:
+            make_unkillable(int((folder / "pid").read_text()))
+        (folder / "ready").touch()
+        runner.wait(40)
+        assert is_locked(folder / "lock"), f"nothing survived: {check}"
+
+    attempts = json.loads((folder / "out/verdict.json").read_text())["teams"][0]["attempts"]
+    groups = [attempt["group"] for attempt in attempts]
+    logged = (folder / "log").read_text()
+    if groups == ["still_running"] and "still running" in logged and "killed a" not in logged:
+        return None
+    return f"{groups} for stuck={is_stuck} ending={ending!r} start={start!r} output={output!r}"
+
+
+cases = [
+    (True, "exit 1", "", "> /dev/null 2>&1"),
+    (False, "kill -KILL $PPID; wait", "", "> /dev/null 2>&1"),
+]
+
+with ThreadPoolExecutor(len(cases)) as pool:
+    tries = [pool.submit(try_case, number, *case) for number, case in enumerate(cases)]
+wrong = [each.result() for each in tries if each.result()]
+if wrong:
+    raise SystemExit("\n".join([f"{len(wrong)} of {len(cases)} cases went wrong:", *wrong]))
