@@ -32,6 +32,14 @@ pub fn Orphans.may_be_from(
   checks: Children<Int>,
   others: [Int],
 ) -> Bool {
+  // The library's word is only taken for a run that never started, or that ended with nothing left
+  // and its tracker alive. For any other, the runner has looked for itself.
+  claim if not result {
+    run.status is :not_runnable | :failed(_)
+      or (run.complete and run.stop_result is none and run.status != :killed(9))
+      or Exec.adopted returned :ok(_)
+  }
+
   was_suspect = @suspects.swap_remove(team)
   if run.stop_result != :killed(sigkill) { return false }
 

@@ -79,6 +79,24 @@ flock -w 10 lock true
 grep -q '^ads .* (timed_out)' out
 grep -q '^later .* (timed_out, timed_out)' out
 
+step='of many attempts that lose their trackers together, each is reported as still running'
+rm seen
+register 30 <<END
+exec 9> lock
+flock -s 9
+setsid sh survive.sh > /dev/null 2>&1 &
+flock -s go true
+kill -KILL \$PPID
+END
+entries=$(seq -s , -f '{"name": "t%g", "owners": ["ann"], "command": ["sh", "check.sh"],
+  "timeout_seconds": 30}' 20)
+echo "{\"reruns\": 1, \"teams\": [$entries]}" > teams.json
+flock go sleep 1 &
+expect_exit 1
+touch seen
+flock -w 10 lock true
+[ "$(grep -c '"group": "still_running"' results/verdict.json)" = 20 ]
+
 step='a child that the runner inherited is not taken for such a process'
 printf 'trap "" TERM\nsleep 60\n' | register 0.5
 bash -c 'exec "$PROGRAM" --registry teams.json --out results batch 2> >(cat > err)' > out || true

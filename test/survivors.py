@@ -68,9 +68,19 @@ def try_case(number, is_stuck, ending, start, output):
     return f"{groups} for stuck={is_stuck} ending={ending!r} start={start!r} output={output!r}"
 
 
+# Either the survivor is stuck, however its check ends, or its tracker is killed: while the check
+# runs, in the wait for what it left behind, or at the time limit.
+beside_stuck = ["exit 0", "exit 1", "exit 5", "kill -ALRM $$", "wait", "trap '' TERM; wait"]
+without_tracker = [
+    "kill -KILL $PPID; wait",
+    "(sleep 0.5; kill -KILL $PPID) & exit 1",
+    "trap 'kill -KILL $PPID' TERM; wait; wait",
+]
 cases = [
-    (True, "exit 1", "", "> /dev/null 2>&1"),
-    (False, "kill -KILL $PPID; wait", "", "> /dev/null 2>&1"),
+    (ending in beside_stuck, ending, start, output)
+    for ending in beside_stuck + without_tracker
+    for start in ["", "setsid"]
+    for output in ["", "> /dev/null 2>&1"]
 ]
 
 with ThreadPoolExecutor(len(cases)) as pool:
