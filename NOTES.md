@@ -34,11 +34,14 @@ None.
   that dies by a signal too. Those left after it get SIGKILL, with no SIGTERM first.
 - If the time limit comes during that wait, the group is stopped like any hung one. So a leftover
   that ignores SIGTERM may run until 2 seconds after the limit.
-- A crash ends a team's attempts, and so does a group that's still running 10 seconds after SIGKILL.
-- A check's parent is the process that tracks its group. If that gets SIGKILL, processes that left
-  the group may run on, even after the runner exits. The attempt has crashed or timed out, and isn't
-  rerun beside them. Nothing says whose they are, so any team's hung attempt that has just ended by
-  SIGKILL when one is first seen is reported as `still_running`, and is its last.
+- A crash ends a team's attempts, and so does a group that's reported as `still_running`. That has a
+  process which SIGKILL didn't end, in a wait of between 1 and 10 seconds, or which lost its tracker.
+  The report changes no outcome, and the process may run on after the runner exits.
+- A check's parent is the process that tracks its group. If that gets SIGKILL, the attempt has crashed
+  or timed out, and its other processes aren't killed, even those still in its group.
+- Nothing says whose a surviving process is. So when one is first seen, every attempt that has just
+  ended by a kill is reported as `still_running`. The same goes for one that's left by a child which
+  the runner inherited, and for an attempt after which the runner can't look.
 - A check gets the runner's working folder and variables, and no input. It can't gain privileges, as
   with sudo, since the runner might then be unable to kill it.
 - A check's standard output and error go to one file, whose size has no limit.

@@ -1,7 +1,8 @@
 // Finds processes that have slipped out of their attempt.
 //
-// Each attempt's processes are tracked by a parent of its own. If that one gets SIGKILL, from the
-// check or from the kernel, the attempt seems to have been killed, though some of it may still run.
+// Each attempt's processes are tracked by a parent of its own. That one gives up on a process that
+// SIGKILL doesn't end soon, and may get SIGKILL itself, from the check or from the kernel. Either
+// way the attempt seems to have been killed, though some of it still runs.
 import children { Children }
 import exec
 
@@ -41,7 +42,7 @@ pub fn Orphans.may_be_from(
   }
 
   was_suspect = @suspects.swap_remove(team)
-  if run.stop_result != :killed(sigkill) { return false }
+  if not involved_kill(run) { return false }
 
   :ok(ids) = Exec.adopted() else return true
   if ids.all(id => @seen.has(id)) { return was_suspect }
@@ -53,4 +54,9 @@ pub fn Orphans.may_be_from(
   }
 
   true
+}
+
+fn involved_kill(run: exec.RunResult) -> Bool {
+  if run.status is :not_runnable | :failed(_) { return false }
+  not run.complete or run.stop_result is not none or run.status == :killed(sigkill)
 }
