@@ -175,6 +175,32 @@ expect_exit 1
 [ $(($(date +%s) - started)) -lt 10 ]
 expect_groups 100 exited
 
+# expect_no_wait EXIT_CODE OUTCOME: the check's output is also held by a process that isn't its own,
+# like a server that it was handed to.
+expect_no_wait() {
+  step="a check that exits with $1 is not waited for because an outsider holds its output"
+  rm -f pid held over
+  register 0 10 ads <<END
+echo \$\$ > pid
+until [ -e held ]; do sleep 0.05; done
+seq 30000
+exit $1
+END
+  timeout 30 sh -c '
+    until [ -s pid ]; do sleep 0.05; done
+    exec 3> "/proc/$(cat pid)/fd/1"
+    touch held
+    until [ -e over ]; do sleep 0.05; done' &
+  expect_exit $(($1 != 0))
+  touch over
+  wait $!
+  grep -qF "($2)" out
+  seq 30000 | cmp - results/ads.1.log
+  expect_seconds 0 2
+}
+
+expect_no_wait 0 passed
+
 for signal in TERM KILL; do
   step="SIG$signal to the runner during the wait ends what was left, and leaves no verdict"
   rm -f ready
