@@ -170,6 +170,9 @@ fn Runner.start_attempt(edit self, index: Int) {
       and stop.grace == 2s
   }
 
+  // Once the group has ended, nothing else keeps the attempt waiting for long.
+  claim before Children<Int>.add(_, _, _, _, stop) { stop.read_after is some(wait) and wait < 1s }
+
   TeamRun { team, attempts } = @runs[index]
   output = @results.create_output(team.name, attempts.size + 1)
   @due_to_start.pop_front()

@@ -200,6 +200,8 @@ END
 }
 
 expect_no_wait 0 passed
+expect_no_wait 1 rejected
+expect_no_wait 5 crashed
 
 for signal in TERM KILL; do
   step="SIG$signal to the runner during the wait ends what was left, and leaves no verdict"
