@@ -34,6 +34,9 @@ None.
   that dies by a signal too. Those left after it get SIGKILL, with no SIGTERM first.
 - If the time limit comes during that wait, the group is stopped like any hung one. So a leftover
   that ignores SIGTERM may run until 2 seconds after the limit.
+- If a process outside the attempt has its output open, that's read for 0.2 seconds after the group
+  has ended, within the time limit. If it's still open then, the group is reported as `killed`, since
+  the runner can't tell this from a leftover that was cut off. The outsider isn't touched.
 - A crash ends a team's attempts, and so does a group that's reported as `still_running`. That has a
   process which SIGKILL didn't end, in a wait of between 1 and 10 seconds, or which lost its tracker.
   The report changes no outcome, and the process may run on after the runner exits.

@@ -11,6 +11,10 @@ pub const grace = 2s
 // may be a filter, such as tee, that still holds the check's last lines.
 const leftover_wait = 2s
 
+// How long a check's output is still read once its whole group has ended. Only an outsider can have
+// it open by then, and that mustn't make the check time out.
+pub const outsider_wait = 200ms
+
 // No shell reads the words, so each of them stays one argument.
 fn with_arguments(command: CommandLine, extra_arguments: [Text]) -> exec.Command {
   exec.any_program(command[0], command[1..] + extra_arguments)

@@ -178,7 +178,7 @@ fn Runner.start_attempt(edit self, index: Int) {
   @due_to_start.pop_front()
   @running[index] = Running { output, started: Clock.monotonic() }
   child = processes.start_check(team.command, @batch)
-  stop = exec.StopOptions { grace: processes.grace }
+  stop = exec.StopOptions { grace: processes.grace, read_after: processes.outsider_wait }
   if not @checks.add(index, child, team.timeout_seconds, stop) {
     panic("a team's earlier attempt has ended before its next one starts")
   }
