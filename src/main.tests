@@ -6,7 +6,8 @@ import sim
 import tasks
 import unix { SignalKind }
 import server/scenarios {
-  CommandResult, power_loss, read_file, run_command, set_disk_fault, start_command, write_file,
+  CommandResult, power_loss, read_file, remove_file, run_command, set_disk_fault, start_command,
+  write_file,
 }
 import ./registry { Team }
 
@@ -288,6 +289,18 @@ test "output that can't be kept stops the other checks, and releases nothing" wi
     expect process.wait_for_exit(10s) == 3
     expect process.stderr().contains(`killed a process group team="b" attempt=1`)
     expect process.stdout() == "" and read_file("out/verdict.json") is none
+  })
+}
+
+test "no verdict names an output that was removed during the run" with scenarios {
+  with_teams([team("a", required: false), team("b")], () => {
+    Exec.register("a", rejects)
+    Exec.register("b", Script { steps: [:sleep(50s)] })
+    process = start_command(arguments)
+    scenarios.wait(20s)
+    remove_file("out/a.1.log")
+    expect process.wait_for_exit(1m) == 3
+    expect read_file("out/verdict.json") is none
   })
 }
 
