@@ -292,15 +292,19 @@ test "output that can't be kept stops the other checks, and releases nothing" wi
   })
 }
 
-test "no verdict names an output that was removed during the run" with scenarios {
-  with_teams([team("a", required: false), team("b")], () => {
-    Exec.register("a", rejects)
+test "no verdict names an output that was removed or rewritten during the run" with scenarios {
+  // The first attempt is still running after 5 seconds, and both have ended after 30.
+  (time, output) = each((5s, "a.1.log"), (15s, "a.1.log"), (15s, "a.2.log"), (30s, "a.2.log"))
+  contents: Text? = each(none, "", "read", "reading\nand more")
+  with_registry(Registry { reruns: 1, teams: [team("a", required: false), team("b")] }, () => {
+    Exec.register("a", Script { code: 1, steps: [:stdout("reading\n"), :sleep(10s)] })
     Exec.register("b", Script { steps: [:sleep(50s)] })
     process = start_command(arguments)
-    scenarios.wait(20s)
-    remove_file("out/a.1.log")
+    scenarios.wait(time)
+    path = "out/{output}"
+    if contents is some(text) { write_file(path, text) } else { remove_file(path) }
     expect process.wait_for_exit(1m) == 3
-    expect read_file("out/verdict.json") is none
+    expect process.stderr().contains(output) and read_file("out/verdict.json") is none
   })
 }
 
