@@ -51,6 +51,8 @@ None.
 - If any output can't be written, or at SIGINT, SIGTERM or SIGHUP, the running checks are killed and
   no verdict is saved, nor what they print while they're stopped. After a signal, the runner ends by
   that signal.
+- No verdict is saved either if, once the checks have ended, an output is missing or isn't the size
+  that was written, as after a check that tidies up `*.log`. A change that keeps the size isn't seen.
 - A notify command runs after the verdict is saved, and gets one minute. Its standard output is
   discarded. If it fails, that's logged and the decision stands.
 - A registry with no teams or with an unknown field is refused, and so is an empty batch location.

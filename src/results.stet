@@ -19,6 +19,12 @@ pub fn Results.create_output(self, team: TeamName, attempt_number: Int) -> io.Fi
   @folder.create_new(output_name(team, attempt_number), replacing: none)
 }
 
+// Checks can reach the folder too, and one that tidies up may remove or rewrite an output.
+pub fn Results.verify_output(self, name: Str, size: Int) {
+  found = @folder.stat(name) else fail @folder.error(name, :missing)
+  if found.size != size { fail @folder.error(name, :changed) }
+}
+
 pub fn Results.save_verdict(self, json_text: Str) {
   claim never uses files except [io.Folder.sync_tree, io.Folder.save]
 

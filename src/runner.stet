@@ -8,12 +8,12 @@ import ./gate { TeamRun }
 import ./orphans { Orphans }
 import ./processes
 import ./registry { Registry, Team }
-import ./results { Results }
+import ./results { Results, output_name }
 import ./verdicts { Attempt, earns_rerun }
 
 // An attempt that hasn't ended. The runner copies its output to the file. If the check wrote there
 // itself, a script's `> /dev/stderr` would truncate it.
-type Running { output: io.File, started: MonotonicTime }
+type Running { output: io.File, output_size: Int = 0, started: MonotonicTime }
 
 pub data Interrupted {}
 
@@ -31,6 +31,7 @@ type Runner {
   checks: Children<Int> = Children.new(0),
   running: Map<Int, Running> = Map(),
   due_to_start: Deque<Int>,
+  output_sizes: Map<Text, Int> = Map(),  // What was written for each ended attempt, by file name.
 }
   claim every run in @runs { earned_each_rerun(run.attempts, @reruns) }
   claim @due_to_start.all(index => 0 <= index < @runs.size)
@@ -81,7 +82,7 @@ spec fn has_exited_with(index: Int, code: Int) -> Bool {
 }
 
 // Returns once every check has ended, with the teams in the registry's order. It fails if the
-// task is canceled or an output can't be written, after stopping the checks that are left.
+// task is canceled or an output can't be kept, after stopping the checks that are left.
 pub fn run_checks(registered: Registry, batch: Str, results: Results) -> List<TeamRun> {
   claim if succeeds { has_teams(result, registered.teams) }
   claim if succeeds { has_reported_codes(result) }
@@ -113,6 +114,7 @@ pub fn run_checks(registered: Registry, batch: Str, results: Results) -> List<Te
     fail e
   }
 
+  for name, size in runner.output_sizes { results.verify_output(name, size) }
   runner.runs
 }
 
@@ -186,7 +188,11 @@ fn Runner.start_attempt(edit self, index: Int) {
 
 fn Runner.handle(edit self, event: children.Event<Int>) {
   match event {
-    :output(index, bytes) | :error(index, bytes) => @running[index].output.add(bytes)
+    :output(index, bytes) | :error(index, bytes) => {
+      edit running = @running[index]
+      running.output.add(bytes)
+      running.output_size += bytes.size
+    }
     :writable(_) => panic("a check is sent no input")
     :exited(index, run) => @finish_attempt(index, run)
   }
@@ -199,6 +205,7 @@ fn Runner.finish_attempt(edit self, index: Int, run: exec.RunResult) {
   var attempt = processes.attempt_of(run, duration, team_run.team.timeout_seconds)
   if @orphans.may_be_from(index, run, @checks, @running.keys()) { attempt.group = :still_running }
   team_run.attempts.push(attempt)
+  @output_sizes[output_name(team_run.team.name, team_run.attempts.size)] = running.output_size
   log_attempt(team_run.team.name, team_run.attempts.size, attempt)
   if verdicts.needs_rerun(team_run.attempts, @reruns) { @due_to_start.push_back(index) }
 }
