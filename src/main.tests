@@ -118,6 +118,16 @@ test "a stream of the runner's, which no check can read, is refused as a batch" 
   })
 }
 
+test "a name that's too long for a file is refused before any check starts" with scenarios {
+  with_teams([team("ads"), team("other", required: false)], () => {
+    for name in ["ads", "other"] { Exec.register(name, passes) }
+    registered = read_file("teams.json") else panic("the scene has a registry")
+    write_file("teams.json", registered.replace(`"name":"other"`, "\"name\":\"{"x".repeat(250)}\""))
+    expect run_command(arguments).exit_code == 2
+    expect not Exec.calls.any(words => words[0] == "ads")
+  })
+}
+
 test "of two runs that are given one folder, only one uses it" with scenarios {
   with_teams([team("ads")], () => {
     Exec.register("ads", passes)
