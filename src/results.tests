@@ -30,3 +30,8 @@ test "a power cut at any step leaves the whole run, or no verdict" {
   Disk.restart(each(0..10))
   if io.exists("runs/out/verdict.json") { expect_whole_run() }
 }
+
+test "every name that a team may have gives every attempt a file" {
+  name = TeamName.of("x".repeat(each(1..=300))) else return
+  Results.create("out").create_output(name, each(1, Int.max_value())).add("fine")
+}
