@@ -2,8 +2,11 @@
 import json { Json }
 import time
 
-// A name is part of its team's file names, and is printed as it is.
-pub type TeamName = Text where is_team_name(it), "must be lower-case letters, digits, - or _"
+// A name is part of its team's file names, and is printed as it is. Those have at most 255 bytes,
+// of which the attempt's number and the rest may take 24.
+pub type TeamName = Text
+  where is_team_name(it), "must be lower-case letters, digits, - or _",
+    it.size <= 231, "can't be longer than 231 characters"
 
 // A program and its arguments.
 pub type CommandLine = List<Text> where it.size > 0 and not it[0].is_empty(), "must name a program"
