@@ -33,5 +33,7 @@ test "a power cut at any step leaves the whole run, or no verdict" {
 
 test "every name that a team may have gives every attempt a file" {
   name = TeamName.of("x".repeat(each(1..=300))) else return
-  Results.create("out").create_output(name, each(1, Int.max_value())).add("fine")
+  number = each(1, Int.max_value())
+  Results.create("out").create_output(name, number).add("fine")
+  expect io.read_text("out/{output_name(name, number)}") == "fine"
 }

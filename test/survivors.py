@@ -18,7 +18,8 @@ PTRACE_O_TRACEEXIT = 0x40
 CHECK = """
 exec 9> lock
 flock -n 9 || exit 7
-{start} sh -c 'trap "" TERM; echo $$ > pid.new; mv pid.new pid; exec flock -w 60 over true' {output} &
+{start} sh -c 'trap "" TERM; echo $$ > pid.new; mv pid.new pid
+  exec flock -w 60 over true' {output} &
 until [ -e ready ]; do sleep 0.05; done
 {ending}
 """
