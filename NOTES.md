@@ -1,7 +1,19 @@
 # Notes
 
 ## Open questions about the spec
-None.
+1. Should a check's output have a size limit? It has none, since the spec asks for all of it. So a
+   check that prints in a loop can fill the disk, and then the run ends with exit code 3, even if
+   its team is optional. A limit would keep the run going, and lose part of that output.
+2. Should a run stop if the runner is short of file descriptors? Now each check that can't start has
+   crashed. A required one holds the batch in its team's name, and an optional one goes unchecked
+   while the batch is released. The alternative is exit code 3.
+3. Should the runner kill processes that have lost their tracker? Now it reports them and leaves
+   them running. It can't tell them from one that's left by a child which it inherited, and could
+   kill that.
+4. Should the log be dropped when nobody reads it? Now a full standard error, as in a paused
+   terminal or a pager, suspends the runner. A hung check is then killed late, and one that passed
+   in time may count as timed out. The alternative is to queue the lines, and to lose them past some
+   limit.
 
 ## Rules that must always hold
 1. A batch is released only when every required team ends as passed or flaky.
@@ -30,29 +42,33 @@ None.
 - At its time limit a group gets SIGTERM, and SIGKILL 2 seconds later. It has timed out whatever it
   then exits with.
 - So has a check whose exit the runner only sees after the limit, as when the runner was suspended.
+  If it had died by a signal, it has crashed.
 - The wait for what a check leaves behind covers processes that left its group, and follows a check
   that dies by a signal too. Those left after it get SIGKILL, with no SIGTERM first.
 - If the time limit comes during that wait, the group is stopped like any hung one. So a leftover
   that ignores SIGTERM may run until 2 seconds after the limit.
 - If a process outside the attempt has its output open, that's read for 0.2 seconds after the group
-  has ended, within the time limit. If it's still open then, the group is reported as `killed`, since
-  the runner can't tell this from a leftover that was cut off. The outsider isn't touched.
+  has ended, within the time limit. If it's still open then, the group is reported as `killed`,
+  since the runner can't tell this from a leftover that was cut off. The outsider isn't touched.
 - A crash ends a team's attempts, and so does a group that's reported as `still_running`. That has a
-  process which SIGKILL didn't end, in a wait of between 1 and 10 seconds, or which lost its tracker.
-  The report changes no outcome, and the process may run on after the runner exits.
-- A check's parent is the process that tracks its group. If that gets SIGKILL, the attempt has crashed
-  or timed out, and its other processes aren't killed, even those still in its group.
+  process which SIGKILL didn't end, in a wait of between 1 and 10 seconds, or which lost its
+  tracker. The report changes no outcome, and the process may run on after the runner exits.
+- A check's parent is the process that tracks its group. If that gets SIGKILL, the attempt has
+  crashed or timed out, and its other processes aren't killed, even those still in its group.
 - Nothing says whose a surviving process is. So when one is first seen, every attempt that has just
   ended by a kill is reported as `still_running`. The same goes for one that's left by a child which
   the runner inherited, and for an attempt after which the runner can't look.
-- A check gets the runner's working folder and variables, and no input. It can't gain privileges, as
-  with sudo, since the runner might then be unable to kill it.
+- A check gets the runner's working folder, its variables apart from those named `STET_…`, and no
+  input. It can't gain privileges, as with sudo, since the runner might then be unable to kill it.
 - A check's standard output and error go to one file, whose size has no limit.
-- If any output can't be written, or at SIGINT, SIGTERM or SIGHUP, the running checks are killed and
-  no verdict is saved, nor what they print while they're stopped. After a signal, the runner ends by
-  that signal.
+- If a check's output can't be written, or at SIGINT, SIGTERM or SIGHUP, the running checks are
+  killed and no verdict is saved, nor what they print while they're stopped. After a signal, the
+  runner ends by that signal.
 - No verdict is saved either if, once the checks have ended, an output is missing or isn't the size
-  that was written, as after a check that tidies up `*.log`. A change that keeps the size isn't seen.
+  that was written, as after a check that tidies up `*.log`. A change that keeps the size isn't
+  seen.
+- A verdict that's already saved stays, even one to release, if a signal then comes or the summary
+  can't be printed. The exit code isn't 0.
 - A notify command runs after the verdict is saved, and gets one minute. Its standard output is
   discarded. If it fails, that's logged and the decision stands.
 - A registry with no teams or with an unknown field is refused, and so is an empty batch location.
