@@ -10,10 +10,6 @@
 3. Should the runner kill processes that have lost their tracker? Now it reports them and leaves
    them running. It can't tell them from one that's left by a child which it inherited, and could
    kill that.
-4. Should the log be dropped when nobody reads it? Now a full standard error, as in a paused
-   terminal or a pager, suspends the runner. A hung check is then killed late, and one that passed
-   in time may count as timed out. The alternative is to queue the lines, and to lose them past some
-   limit.
 
 ## Rules that must always hold
 1. A batch is released only when every required team ends as passed or flaky.
@@ -27,6 +23,7 @@
    the check's exit and within its time limit.
 8. A check that leaves nothing behind isn't waited for.
 9. A saved verdict is whole, and so is every output that it names, even after a power cut.
+10. No team's verdict depends on how fast the log is read.
 
 ## Other rules
 - A hung check is rerun, like one that rejects. No later pass makes up for it: one timeout or crash
@@ -67,8 +64,12 @@
 - No verdict is saved either if, once the checks have ended, an output is missing or isn't the size
   that was written, as after a check that tidies up `*.log`. A change that keeps the size isn't
   seen.
+- Once the checks have been stopped at a signal, the log's reader gets 5 seconds, and lines that it
+  hasn't taken by then are lost. Without a signal the runner waits for it, even to exit with 3.
+- A line that can't be written, because the reader has left or its disk is full, is lost. That
+  changes neither the verdict nor the exit code.
 - A verdict that's already saved stays, even one to release, if a signal then comes or the summary
   can't be printed. The exit code isn't 0.
-- A notify command runs after the verdict is saved, and gets one minute. Its standard output is
-  discarded. If it fails, that's logged and the decision stands.
+- A notify command runs after the verdict is saved and the log so far is written, and gets one
+  minute. Its standard output is discarded. If it fails, that's logged and the decision stands.
 - A registry with no teams or with an unknown field is refused, and so is an empty batch location.

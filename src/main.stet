@@ -4,7 +4,9 @@
 import cli
 import io
 import sockets
+import tasks
 import ./locations { Location }
+import ./log_queue { LogQueue, QueuedLog }
 import ./notices
 import ./registry { Registry }
 import ./report { Report }
@@ -26,6 +28,9 @@ Options is cli.Cli {
 
 // After a signal, this is long enough to kill every group and wait for it.
 const time_to_stop = 20s
+
+// After that, this is how long the log's reader has to take the last lines.
+const time_to_read_log = 5s
 
 const exit_release: u8 = 0
 const exit_hold: u8 = 1
@@ -63,8 +68,27 @@ fn judge_batch(registered: Registry, batch: Str, results: Results) -> u8 {
   report = Report(batch, runner.run_checks(registered, batch, results))
   results.save_verdict(report.to_json())
   notices.report_flaky_checks(report, registered.notify, results.path)
+  log_queue.flush()  // The summary comes last, if both streams go to one place.
   io.write_stdout(report.summary())
   if report.decision is :release { exit_release } else { exit_hold }
+}
+
+fn judge_until_signal(registered: Registry, batch: Str, results: Results) -> u8 {
+  (exit_code, received) = sockets.until_signal([:int, :term, :hup], time_to_stop, () => {
+    code = judge_batch(registered, batch, results) catch e {
+      io.report(exit_unfinished, "consumer-gate: can't finish: {e}")
+    }
+
+    log_queue.flush()
+    code
+  })
+
+  if received is some(signal) {
+    log_queue.flush(time_to_read_log)
+    Signals.exit_with_signal(signal)
+  }
+
+  exit_code
 }
 
 // Among other arguments, `--help` may be a batch's name, and exiting with 0 would release it.
@@ -102,12 +126,10 @@ fn main() -> u8 {
     return io.report(exit_not_started, "consumer-gate: can't use the output folder: {e}")
   }
 
-  (exit_code, received) = sockets.until_signal([:int, :term, :hup], time_to_stop, () => {
-    judge_batch(registered, locations.as_operand(options.batch), results) catch e {
-      io.report(exit_unfinished, "consumer-gate: can't finish: {e}")
+  batch = locations.as_operand(options.batch)
+  with LogQueue = log_queue.Lines.new() {
+    with Log = QueuedLog {} {
+      tasks.cancel_when(() => judge_until_signal(registered, batch, results), log_queue.write_lines)
     }
-  })
-
-  if received is some(signal) { Signals.exit_with_signal(signal) }
-  exit_code
+  }
 }

@@ -2,6 +2,7 @@
 import exec
 import logging
 import tasks
+import ./log_queue
 import ./processes
 import ./registry { CommandLine }
 import ./report { Report, TeamReport }
@@ -20,6 +21,10 @@ pub fn report_flaky_checks(report: Report, notify: CommandLine?, results_folder:
 }
 
 fn send_notice(command: CommandLine, team: TeamReport, results_folder: Path) {
+  // The command writes to standard error itself. It mustn't get ahead of the log, or spend its time
+  // waiting for the log's reader.
+  log_queue.flush()
+
   arguments: List<Text> = [team.name, exec.path_argument(results_folder)]
   attempt = processes.run_notifier(command, arguments + team.owners, time_limit)
   processes.log_group(attempt.group, [("team", "{team.name}"), ("command", "notify")])
