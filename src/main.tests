@@ -3,6 +3,7 @@
 import exec { Script, ScriptStep }
 import json
 import sim
+import system { FsError }
 import tasks
 import unix { SignalKind }
 import server/scenarios {
@@ -298,6 +299,22 @@ test "output that can't be kept stops the other checks, and releases nothing" wi
     set_disk_fault(:full)
     expect process.wait_for_exit(10s) == 3
     expect process.stderr().contains(`killed a process group team="b" attempt=1`)
+    expect process.stdout() == "" and read_file("out/verdict.json") is none
+  })
+}
+
+test "a shortage at a rerun stops the run, and blames nobody" with scenarios {
+  (reason, named): (FsError, Str) =
+    each((:too_many, "file descriptors"), (:busy, "processes"), (:other, "memory"))
+  with_registry(Registry { reruns: 1, teams: [team("a"), team("b", each(true, false))] }, () => {
+    Exec.register("a", hangs)
+    Exec.register("b", rejects)
+    process = start_command(arguments)
+    scenarios.wait(5s)
+    Exec.spawn.answer_next(:failed(reason))
+    expect process.wait_for_exit(10s) == 3
+    expect process.stderr().contains(named) and not process.stderr().contains("crashed")
+    expect process.stderr().contains(`killed a process group team="a" attempt=1`)
     expect process.stdout() == "" and read_file("out/verdict.json") is none
   })
 }

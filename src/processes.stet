@@ -1,6 +1,7 @@
 // How the registry's commands are started and stopped, and what their ends mean.
 import exec
 import logging
+import unix
 import ./registry { CommandLine }
 import ./verdicts { Attempt, Ending, Group }
 
@@ -20,8 +21,25 @@ fn with_arguments(command: CommandLine, extra_arguments: [Text]) -> exec.Command
   exec.any_program(command[0], command[1..] + extra_arguments)
 }
 
+// Whether it's none of Linux's errors for a lack of processes, memory or descriptors (EAGAIN,
+// ENOMEM, ENFILE and EMFILE), or for a tracker that died as it started (EPIPE and ECONNRESET).
+spec fn is_about_program(error_number: Int) -> Bool {
+  error_number is not 11 | 12 | 23 | 24 | 32 | 104
+}
+
 pub fn start_check(command: CommandLine, batch: Str) -> exec.StartResult {
   claim before exec.start(_, options) { options.group is :tree(wait) and wait == 2s }
+
+  // A start that failed is only left to count as a crash if nothing had run out. Where the reason
+  // could mean either, the system has said that it's the program.
+  claim if succeeds and result is :failed(reason) {
+    reason is not :too_many
+      and if reason is :busy | :other {
+        any FileInfo.take_cause(_) returned cause {
+          cause is some(error) and is_about_program(error.number)
+        }
+      }
+  }
 
   options = exec.Start {
     output: :pipe,

@@ -13,7 +13,8 @@ register() {
 run_with_limit() {
   rm -rf results
   code=0
-  (ulimit -n "$1"; exec "$PROGRAM" --registry teams.json --out results batch) > out 2> err || code=$?
+  (ulimit -n "$1"; exec "$PROGRAM" --registry teams.json --out results batch) > out 2> err ||
+    code=$?
 }
 
 expect_stopped() {
@@ -30,5 +31,18 @@ run_with_limit 64
 expect_stopped
 grep -qF 'killed a process group team="t1"' err
 flock -n lock true
+
+# A start takes several descriptors, so these limits run out at each of its steps. The last is what
+# README.md asks for.
+register 4 'sleep 0.2'
+for limit in $(seq 16 50); do
+  step="with a limit of $limit, every check passes or the run stops"
+  run_with_limit "$limit"
+  if [ "$code" = 0 ] || [ "$limit" = 50 ]; then
+    [ "$(grep -c '"verdict": "passed"' results/verdict.json)" = 4 ]
+  else
+    expect_stopped
+  fi
+done
 
 trap - EXIT
