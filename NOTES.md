@@ -4,10 +4,7 @@
 1. Should a check's output have a size limit? It has none, since the spec asks for all of it. So a
    check that prints in a loop can fill the disk, and then the run ends with exit code 3, even if
    its team is optional. A limit would keep the run going, and lose part of that output.
-2. Should a run stop if the runner is short of file descriptors? Now each check that can't start has
-   crashed. A required one holds the batch in its team's name, and an optional one goes unchecked
-   while the batch is released. The alternative is exit code 3.
-3. Should the runner kill processes that have lost their tracker? Now it reports them and leaves
+2. Should the runner kill processes that have lost their tracker? Now it reports them and leaves
    them running. It can't tell them from one that's left by a child which it inherited, and could
    kill that.
 
@@ -24,6 +21,7 @@
 8. A check that leaves nothing behind isn't waited for.
 9. A saved verdict is whole, and so is every output that it names, even after a power cut.
 10. No team's verdict depends on how fast the log is read.
+11. No team is called crashed because of the runner's own shortage.
 
 ## Other rules
 - A hung check is rerun, like one that rejects. No later pass makes up for it: one timeout or crash
@@ -31,7 +29,10 @@
 - Reruns don't stop at the first pass. A check that passes a rerun and hangs in the next one has
   timed out.
 - Exit code 0 passes and 1 rejects, even from a check that dies with 1, as Python does at an
-  exception. Any other code, a signal, or a command that can't start is a crash, and is never rerun.
+  exception. Any other code, a signal, or a program that's missing or can't be run is a crash, and
+  is never rerun.
+- A start also counts as a shortage if the process that was to track the check can't be loaded, dies
+  or doesn't answer in 30 seconds, since that says nothing against the team's program.
 - Only a required team can block the release, even by a timeout or a crash. A team is required
   unless it says otherwise.
 - A flaky check's owners are named in the verdict and the log, and the registry may give a command
@@ -58,9 +59,9 @@
 - A check gets the runner's working folder, its variables apart from those named `STET_…`, and no
   input. It can't gain privileges, as with sudo, since the runner might then be unable to kill it.
 - A check's standard output and error go to one file, whose size has no limit.
-- If a check's output can't be written, or at SIGINT, SIGTERM or SIGHUP, the running checks are
-  killed and no verdict is saved, nor what they print while they're stopped. After a signal, the
-  runner ends by that signal.
+- At a shortage, if a check's output can't be written, or at SIGINT, SIGTERM or SIGHUP, the running
+  checks are killed and no verdict is saved, nor what they print while they're stopped. After a
+  signal, the runner ends by that signal.
 - No verdict is saved either if, once the checks have ended, an output is missing or isn't the size
   that was written, as after a check that tidies up `*.log`. A change that keeps the size isn't
   seen.

@@ -3,6 +3,7 @@ import exec
 import logging
 import unix
 import ./registry { CommandLine }
+import ./shortages
 import ./verdicts { Attempt, Ending, Group }
 
 // How long a group has to clean up, between SIGTERM and SIGKILL.
@@ -27,6 +28,7 @@ spec fn is_about_program(error_number: Int) -> Bool {
   error_number is not 11 | 12 | 23 | 24 | 32 | 104
 }
 
+// Fails if the runner is short of something that a start takes.
 pub fn start_check(command: CommandLine, batch: Str) -> exec.StartResult {
   claim before exec.start(_, options) { options.group is :tree(wait) and wait == 2s }
 
@@ -56,7 +58,14 @@ pub fn start_check(command: CommandLine, batch: Str) -> exec.StartResult {
     overrides: exec.any_environment(),
   }
 
-  exec.start(with_arguments(command, [batch]), options)
+  FileInfo.forget_causes()
+  started = exec.start(with_arguments(command, [batch]), options)
+  if started is :failed(reason) {
+    cause = FileInfo.take_cause(reason)
+    if shortages.behind_failed_start(reason, cause?.number) is some(shortage) { fail shortage }
+  }
+
+  started
 }
 
 // Unlike a check, a notifier may gain privileges and leave a process behind, as sendmail does.

@@ -82,7 +82,8 @@ spec fn has_exited_with(index: Int, code: Int) -> Bool {
 }
 
 // Returns once every check has ended, with the teams in the registry's order. It fails if the
-// task is canceled or an output can't be kept, after stopping the checks that are left.
+// task is canceled, the runner is short of what a start takes or an output can't be kept, after
+// stopping the checks that are left.
 pub fn run_checks(registered: Registry, batch: Str, results: Results) -> List<TeamRun> {
   claim if succeeds { has_teams(result, registered.teams) }
   claim if succeeds { has_reported_codes(result) }
@@ -177,9 +178,10 @@ fn Runner.start_attempt(edit self, index: Int) {
 
   TeamRun { team, attempts } = @runs[index]
   output = @results.create_output(team.name, attempts.size + 1)
-  @due_to_start.pop_front()
-  @running[index] = Running { output, started: Clock.monotonic() }
+  started = Clock.monotonic()
   child = processes.start_check(team.command, @batch)
+  @due_to_start.pop_front()
+  @running[index] = Running { output, started }
   stop = exec.StopOptions { grace: processes.grace, read_after: processes.outsider_wait }
   if not @checks.add(index, child, team.timeout_seconds, stop) {
     panic("a team's earlier attempt has ended before its next one starts")

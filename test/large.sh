@@ -27,14 +27,13 @@ mkdir started
 )
 [ "$(grep -c '"verdict": "passed"' many/verdict.json)" = $teams ]
 
-# With too few, the checks that can't start have crashed, and every team is still listed. The others
-# keep running until the last one has been tried.
-echo "until [ -e starved/t$teams.1.log ]; do sleep 1; done" > meet.sh
+# With too few, the run stops. The checks that did start would wait for the others.
+rm started/*
 code=0
 (ulimit -n 100; "$PROGRAM" --registry many.json --out starved batch > out 2> err) || code=$?
-[ "$code" = 1 ]
-passed=$(grep -c '"verdict": "passed"' starved/verdict.json)
-[ "$(grep -c "couldn't start: too many files are open" starved/verdict.json)" = $((teams - passed)) ]
+[ "$code" = 3 ]
+[ ! -e starved/verdict.json ]
+grep -q 'for lack of file descriptors' err
 
 cat > loud.json <<'END'
 {"reruns": 0, "teams": [
