@@ -8,7 +8,7 @@ import tasks
 import unix { SignalKind }
 import server/scenarios {
   CommandResult, power_loss, read_file, remove_file, run_command, set_disk_fault, start_command,
-  write_file,
+  write_file, read_file_bytes,
 }
 import ./registry { Team }
 
@@ -243,6 +243,51 @@ test "the verdict matches a simple model" (plans: Plans, reruns: Reruns) with sc
     }
 
     expect (report.decision, exit_code) == if is_held { (:hold, 1) } else { (:release, 0) }
+  })
+}
+
+// Adds `max_output_bytes` to the scene's registry, as the operator would write it.
+fn limit_outputs(value: Str) {
+  registered = read_file("teams.json") else panic("the scene has a registry")
+  write_file("teams.json", "\{\"max_output_bytes\": {value}, {registered[1..]}")
+}
+
+type OutputLimit = Int where 1 <= it <= 40
+
+fn expected_output(printed: [u8], limit: Int) -> List<u8> {
+  if printed.size <= limit { return copy printed }
+  concat([
+    printed[..limit - limit / 2],
+    "\n[bytes left out: {printed.size - limit}]\n",
+    printed[printed.size - limit / 2..],
+  ])
+}
+
+test "an output is whole, or says how much is missing, and no outcome changes" (
+  pieces: List<Text>,
+  limit: OutputLimit,
+  behavior: Behavior,
+) with scenarios {
+  with_registry(Registry { reruns: 1, teams: [team("a")] }, () => {
+    limit_outputs("{limit}")
+    var steps = List<ScriptStep>()
+    for piece in pieces { steps.extend([:stdout(piece), :sleep(1ms)]) }
+    steps.push(:sleep(behavior.run_time))
+    Exec.register("a", Script { code: behavior.code, steps })
+    run = run_command(arguments)
+    expect run.exit_code == if behavior.outcome == "passed" { 0 } else { 1 }
+
+    printed = pieces.join("")
+    left_out = max(printed.size - limit, 0)
+    attempts = saved_report().teams[0].attempts
+    expect attempts.map(attempt => "{attempt.outcome}")
+      == expected_outcomes(Plan { required: true, behaviors: [behavior; 3] }, reruns: 1)
+    for attempt in attempts {
+      expect read_file_bytes("out/{attempt.output}") == expected_output(printed, limit)
+      expect json.encode(attempt).contains("\"bytes_left_out\":{left_out}}")
+    }
+
+    expect run.stderr.count("an output was cut") == if left_out > 0 { attempts.size } else { 0 }
   })
 }
 

@@ -33,4 +33,36 @@ head -c 20000000 /dev/zero | cmp - results/full.1.log
 grep -q '^loop .* (timed_out)' out
 [ "$(grep '"seconds"' results/verdict.json | tail -1 | tr -dc '0-9.' | cut -d . -f 1)" -le 2 ]
 
+step='the first and last bytes of each attempt are kept, and a hung one keeps them too'
+run '"reruns": 1, "max_output_bytes": 9' "$(team a 30 'printf 012345678'),
+  $(team b 30 'printf 01234; printf 56789 >&2; exit 1'),
+  $(team c 1 'printf abcdefghijklmnopqrstuvwxyz; exec sleep 60')"
+printf 012345678 | cmp - results/a.1.log
+for attempt in 1 2; do
+  printf '01234\n[bytes left out: 1]\n6789' | cmp - "results/b.$attempt.log"
+  printf 'abcde\n[bytes left out: 17]\nwxyz' | cmp - "results/c.$attempt.log"
+done
+[ "$(grep '"bytes_left_out"' results/verdict.json | tr -dc '0-9\n' | xargs)" = '0 1 1 17 17' ]
+
+step='the parts are right when they take many reads and writes'
+seq 3000000 > printed
+run '"reruns": 0, "max_output_bytes": 7000001' "$(team numbers 30 'cat printed')"
+{
+  head -c 3500001 printed
+  printf '\n[bytes left out: %d]\n' $(($(wc -c < printed) - 7000001))
+  tail -c 3500000 printed
+} | cmp - results/numbers.1.log
+
+# The check measures the runner, which is its tracker's parent, and its own output so far.
+step='neither memory nor the disk grows with what is left out, while the check runs'
+run '"reruns": 0' "$(team flood 50 '
+  runner=$(cut -d " " -f 4 /proc/$PPID/stat)
+  peak_kb() { grep VmHWM "/proc/$runner/status" | tr -dc 0-9; }
+  head -c 50000000 /dev/zero
+  before=$(peak_kb)
+  head -c 1000000000 /dev/zero
+  [ $(($(peak_kb) - before)) -lt 10000 ] && [ "$(cat results/* | wc -c)" -le 20000040 ]')"
+grep -qF '(passed)' out
+grep -qF '"bytes_left_out": 1030000000' results/verdict.json
+
 trap - EXIT
