@@ -1,10 +1,7 @@
 # Notes
 
 ## Open questions about the spec
-1. Should a check's output have a size limit? It has none, since the spec asks for all of it. So a
-   check that prints in a loop can fill the disk, and then the run ends with exit code 3, even if
-   its team is optional. A limit would keep the run going, and lose part of that output.
-2. Should the runner kill processes that have lost their tracker? Now it reports them and leaves
+1. Should the runner kill processes that have lost their tracker? Now it reports them and leaves
    them running. It can't tell them from one that's left by a child which it inherited, and could
    kill that.
 
@@ -20,8 +17,10 @@
    the check's exit and within its time limit.
 8. A check that leaves nothing behind isn't waited for.
 9. A saved verdict is whole, and so is every output that it names, even after a power cut.
-10. No team's verdict depends on how fast the log is read.
+10. No team's verdict depends on how fast the log is read, or whether its output was cut.
 11. No team is called crashed because of the runner's own shortage.
+12. A saved output is whole, or says exactly how much is missing. For rules 5, 7 and 9, one that's
+    cut at `max_output_bytes` counts as whole.
 
 ## Other rules
 - A hung check is rerun, like one that rejects. No later pass makes up for it: one timeout or crash
@@ -58,7 +57,10 @@
   the runner inherited, and for an attempt after which the runner can't look.
 - A check gets the runner's working folder, its variables apart from those named `STET_…`, and no
   input. It can't gain privileges, as with sudo, since the runner might then be unable to kill it.
-- A check's standard output and error go to one file, whose size has no limit.
+- A check's standard output and error go to one file, and count together against its limit.
+- An output is only cut once its attempt has ended, which includes a run that's being stopped. Until
+  then its file has the first bytes, up to the limit, and it stays so if the runner gets SIGKILL.
+- `max_output_bytes` has to fit in 63 bits.
 - At a shortage, if a check's output can't be written, or at SIGINT, SIGTERM or SIGHUP, the running
   checks are killed and no verdict is saved, nor what they print while they're stopped. After a
   signal, the runner ends by that signal.

@@ -246,13 +246,7 @@ test "the verdict matches a simple model" (plans: Plans, reruns: Reruns) with sc
   })
 }
 
-// Adds `max_output_bytes` to the scene's registry, as the operator would write it.
-fn limit_outputs(value: Str) {
-  registered = read_file("teams.json") else panic("the scene has a registry")
-  write_file("teams.json", "\{\"max_output_bytes\": {value}, {registered[1..]}")
-}
-
-type OutputLimit = Int where 1 <= it <= 40
+type SmallLimit = Int where 1 <= it <= 40
 
 fn expected_output(printed: [u8], limit: Int) -> List<u8> {
   if printed.size <= limit { return copy printed }
@@ -265,11 +259,10 @@ fn expected_output(printed: [u8], limit: Int) -> List<u8> {
 
 test "an output is whole, or says how much is missing, and no outcome changes" (
   pieces: List<Text>,
-  limit: OutputLimit,
+  limit: SmallLimit,
   behavior: Behavior,
 ) with scenarios {
-  with_registry(Registry { reruns: 1, teams: [team("a")] }, () => {
-    limit_outputs("{limit}")
+  with_registry(Registry { reruns: 1, max_output_bytes: limit, teams: [team("a")] }, () => {
     var steps = List<ScriptStep>()
     for piece in pieces { steps.extend([:stdout(piece), :sleep(1ms)]) }
     steps.push(:sleep(behavior.run_time))
@@ -284,10 +277,34 @@ test "an output is whole, or says how much is missing, and no outcome changes" (
       == expected_outcomes(Plan { required: true, behaviors: [behavior; 3] }, reruns: 1)
     for attempt in attempts {
       expect read_file_bytes("out/{attempt.output}") == expected_output(printed, limit)
-      expect json.encode(attempt).contains("\"bytes_left_out\":{left_out}}")
+      expect attempt.bytes_left_out == left_out
     }
 
     expect run.stderr.count("an output was cut") == if left_out > 0 { attempts.size } else { 0 }
+  })
+}
+
+test "the largest limit keeps an output whole" with scenarios {
+  with_registry(
+    Registry { reruns: 0, max_output_bytes: Int.max_value(), teams: [team("a")] },
+    () => {
+      Exec.register("a", passes)
+      expect run_command(arguments).exit_code == 0 and read_file("out/a.1.log") == "fine\n"
+    },
+  )
+}
+
+test "an output is cut even if a signal or a shortage stops the run" with scenarios {
+  is_signal = each(true, false)
+  with_registry(Registry { reruns: 1, max_output_bytes: 4, teams: [team("a"), team("b")] }, () => {
+    Exec.register("a", hangs)
+    Exec.register("b", rejects)
+    process = start_command(arguments)
+    scenarios.wait(5s)
+    if is_signal { process.signal(:term) } else { Exec.spawn.answer_next(:failed(:too_many)) }
+    expect process.wait_for_exit(10s) == if is_signal { 143 } else { 3 }
+    expect read_file("out/a.1.log") == "re\n[bytes left out: 4]\ng\n"
+    expect process.stderr().count(`an output was cut team="a" attempt=1 bytes_left_out=4`) == 1
   })
 }
 
@@ -368,7 +385,8 @@ test "no verdict names an output that was removed or rewritten during the run" w
   // The first attempt is still running after 5 seconds, and both have ended after 30.
   (time, output) = each((5s, "a.1.log"), (15s, "a.1.log"), (15s, "a.2.log"), (30s, "a.2.log"))
   contents: Text? = each(none, "", "read", "reading\nand more")
-  with_registry(Registry { reruns: 1, teams: [team("a", required: false), team("b")] }, () => {
+  teams = [team("a", required: false), team("b")]
+  with_registry(Registry { reruns: 1, max_output_bytes: each(100, 6), teams }, () => {
     Exec.register("a", Script { code: 1, steps: [:stdout("reading\n"), :sleep(10s)] })
     Exec.register("b", Script { steps: [:sleep(50s)] })
     process = start_command(arguments)
@@ -397,22 +415,26 @@ test "whatever fails, a rejected batch isn't released" with scenarios {
 }
 
 test "whatever fails, a verdict that survives a power cut has all of its outputs" with scenarios {
-  with_registry(Registry { reruns: 1, teams: [team("a"), team("b")] }, () => {
-    for name in ["a", "b"] { Exec.register(name, passes) }
-    Exec.register_once("b", rejects)
-    exit_code = simulate(() => run_command(arguments).exit_code)
-    power_loss()
+  (limit, saved): (Int, Str) = each((100, "fine\n"), (4, "fi\n[bytes left out: 1]\ne\n"))
+  with_registry(
+    Registry { reruns: 1, max_output_bytes: limit, teams: [team("a"), team("b")] },
+    () => {
+      for name in ["a", "b"] { Exec.register(name, passes) }
+      Exec.register_once("b", rejects)
+      exit_code = simulate(() => run_command(arguments).exit_code)
+      power_loss()
 
-    if exit_code == 0 { expect saved_report().decision is :release }
-    if read_file("out/verdict.json") is none { return }
-    for listed in saved_report().teams {
-      for attempt in listed.attempts {
-        // A fault may end a check partway through its output, but that one doesn't pass.
-        output = read_file("out/{attempt.output}")
-        expect if attempt.outcome is :passed { output == "fine\n" } else { output is not none }
+      if exit_code == 0 { expect saved_report().decision is :release }
+      if read_file("out/verdict.json") is none { return }
+      for listed in saved_report().teams {
+        for attempt in listed.attempts {
+          // A fault may end a check partway through its output, but that one doesn't pass.
+          output = read_file("out/{attempt.output}")
+          expect if attempt.outcome is :passed { output == saved } else { output is not none }
+        }
       }
-    }
-  })
+    },
+  )
 }
 
 fn with_three_teams(notify: List<Text>?, scene: fn()) {

@@ -98,7 +98,7 @@ pub fn attempt_of(run: exec.RunResult, duration: Duration, limit: Duration) -> A
     :timed_out => :timed_out
     :needs_terminal => :needed_terminal
     :canceled => :interrupted
-    :too_large => panic("a command's output has no limit")
+    :too_large => panic("no command is stopped for the size of its output")
   }
 
   Attempt { ending, group: group_of(run), duration }

@@ -13,6 +13,8 @@ pub type CommandLine = List<Text> where it.size > 0 and not it[0].is_empty(), "m
 
 pub type TimeLimit = time.Seconds where it > 0s, "must be more than 0"
 
+pub type OutputLimit = Int where it >= 1, "must be at least 1"
+
 pub data Team is Json {
   name: TeamName,
   owners: List<Text> where it.size > 0, "must name at least one owner",
@@ -22,7 +24,12 @@ pub data Team is Json {
 }
 
 // `notify` is run for each flaky team, to tell its owners.
-pub data Registry is Json { reruns: Size, teams: List<Team>, notify: CommandLine? = none }
+pub data Registry is Json {
+  reruns: Size,
+  max_output_bytes: OutputLimit = 20_000_000,
+  teams: List<Team>,
+  notify: CommandLine? = none,
+}
 
 pub type Invalid = malformed(json.Error) | no_teams | repeated_name(Text)
 

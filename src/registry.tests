@@ -41,3 +41,12 @@ test "a mistake is reported with its place" {
   expect problem_after(`"reruns": 2`, `"reruns": -1`).starts_with(`"reruns": `)
   expect problem_after(`"owners"`, `"requird": false, "owners"`).contains("requird")
 }
+
+test "the limit on an output is a whole number of at least 1, and 20,000,000 by default" {
+  expect parse(with_teams([billing])).max_output_bytes == 20_000_000
+  expect problem_after(`"reruns"`, `"max_output_bytes": 1, "reruns"`) == "none"
+
+  value = each("0", "-1", "1.5", `"9"`, "true", "null", "[9]")
+  expect problem_after(`"reruns"`, `"max_output_bytes": ` + value + `, "reruns"`)
+    .starts_with(`"max_output_bytes": `)
+}

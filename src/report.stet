@@ -28,6 +28,7 @@ pub data AttemptReport is Json {
   group: Group,
   seconds: time.Seconds,
   output: Text,
+  bytes_left_out: Int,
 }
 
 pub fn Report.new(batch: Str, runs: [TeamRun]) -> Report {
@@ -54,6 +55,7 @@ pub fn Report.new(batch: Str, runs: [TeamRun]) -> Report {
       listed.outcome == attempt.outcome()
         and listed.group == attempt.group
         and listed.output == output_name(run.team.name, at + 1)
+        and listed.bytes_left_out == attempt.bytes_left_out
     }
   }
 
@@ -78,6 +80,7 @@ fn team_report(run: TeamRun) -> TeamReport {
       group: attempts[index].group,
       seconds: attempts[index].duration,
       output: output_name(team.name, index + 1),
+      bytes_left_out: attempts[index].bytes_left_out,
     }),
   }
 }

@@ -6,7 +6,7 @@ test "the saved verdict has each attempt, and names its output" {
     team: Team { name: "ads", owners: ["ann"], command: ["check"], timeout_seconds: 1m },
     attempts: [
       Attempt { ending: :exited(1), group: :exited, duration: 1.5s },
-      Attempt { ending: :timed_out, group: :killed, duration: 62s },
+      Attempt { ending: :timed_out, group: :killed, duration: 62s, bytes_left_out: 17 },
     ],
   }
 
@@ -31,14 +31,16 @@ test "the saved verdict has each attempt, and names its output" {
               "reason": "exited with 1",
               "group": "exited",
               "seconds": 1.5,
-              "output": "ads.1.log"
+              "output": "ads.1.log",
+              "bytes_left_out": 0
             },
             \{
               "outcome": "timed_out",
               "reason": "ran past its time limit",
               "group": "killed",
               "seconds": 62,
-              "output": "ads.2.log"
+              "output": "ads.2.log",
+              "bytes_left_out": 17
             }
           ]
         }

@@ -1,19 +1,19 @@
 // The event loop that runs every team's check at once.
 import children { Children }
 import exec
-import io
 import logging
 import tasks
 import ./gate { TeamRun }
 import ./orphans { Orphans }
+import ./outputs { Output }
 import ./processes
-import ./registry { Registry, Team }
+import ./registry { OutputLimit, Registry, Team }
 import ./results { Results, output_name }
 import ./verdicts { Attempt, earns_rerun }
 
 // An attempt that hasn't ended. The runner copies its output to the file. If the check wrote there
 // itself, a script's `> /dev/stderr` would truncate it.
-type Running { output: io.File, output_size: Int = 0, started: MonotonicTime }
+type Running { output: Output, started: MonotonicTime }
 
 pub data Interrupted {}
 
@@ -25,13 +25,15 @@ pub Interrupted is Shown {
 type Runner {
   batch: Str,
   reruns: Size,
+  max_output_bytes: OutputLimit,
   results: read Results,
   runs: List<TeamRun>,
   orphans: Orphans,
   checks: Children<Int> = Children.new(0),
   running: Map<Int, Running> = Map(),
   due_to_start: Deque<Int>,
-  output_sizes: Map<Text, Int> = Map(),  // What was written for each ended attempt, by file name.
+  unfinished_outputs: Deque<Output> = Deque(),  // Those of ended attempts that are being cut.
+  output_sizes: Map<Text, Int> = Map(),         // For each ended attempt, by file name.
 }
   claim every run in @runs { earned_each_rerun(run.attempts, @reruns) }
   claim @due_to_start.all(index => 0 <= index < @runs.size)
@@ -104,6 +106,7 @@ pub fn run_checks(registered: Registry, batch: Str, results: Results) -> List<Te
   var runner = Runner {
     batch,
     reruns: registered.reruns,
+    max_output_bytes: registered.max_output_bytes,
     results,
     runs,
     orphans: Orphans.adopt(),
@@ -112,6 +115,11 @@ pub fn run_checks(registered: Registry, batch: Str, results: Results) -> List<Te
 
   runner.run_to_end() catch e {
     tasks.uncanceled(forever, () => runner.stop_checks())
+    while not runner.unfinished_outputs.is_empty() {
+      // The run has already failed, and one file's trouble mustn't spoil the others.
+      runner.continue_cutting() catch _ { _ = runner.unfinished_outputs.pop_front() }
+    }
+
     fail e
   }
 
@@ -123,15 +131,17 @@ fn Runner.run_to_end(edit self) {
   proved require @runs.all(run => run.attempts.is_empty())
   claim if succeeds { has_reported_codes(@runs) }
 
-  while not (@due_to_start.is_empty() and @running.is_empty()) {
+  while not (@due_to_start.is_empty() and @running.is_empty() and @unfinished_outputs.is_empty()) {
     invariant @due_to_start.all(index => every_group_has_ended(index))
     invariant has_reported_codes(@runs)
 
-    if @due_to_start.first() is some(index) {
+    // Cuts come before starts, so that no team holds the memory and the files of two attempts.
+    if not @unfinished_outputs.is_empty() {
+      @continue_cutting()
+      @poll_checks()
+    } else if @due_to_start.first() is some(index) {
       @start_attempt(index)
-
-      // Starts take time, and time limits are only enforced, and output only read, in a wait.
-      tasks.limit_waits(0s, () => @checks.wait())
+      @poll_checks()
     } else {
       @checks.wait()
     }
@@ -144,6 +154,15 @@ fn Runner.run_to_end(edit self) {
       @handle(event)
     }
   }
+}
+
+// Starts and cuts take time, and time limits are only enforced, and output only read, in a wait.
+fn Runner.poll_checks(edit self) { tasks.limit_waits(0s, () => @checks.wait()) }
+
+fn Runner.continue_cutting(edit self) {
+  edit output = @unfinished_outputs[0]
+  output.write_next_piece()
+  if output.is_finished() { _ = @unfinished_outputs.pop_front() }
 }
 
 // `Children.stop_all` would drop the events, and so the log wouldn't name the killed groups.
@@ -177,7 +196,7 @@ fn Runner.start_attempt(edit self, index: Int) {
   claim before Children<Int>.add(_, _, _, _, stop) { stop.read_after is some(wait) and wait < 1s }
 
   TeamRun { team, attempts } = @runs[index]
-  output = @results.create_output(team.name, attempts.size + 1)
+  output = Output(@results.create_output(team.name, attempts.size + 1), @max_output_bytes)
   started = Clock.monotonic()
   child = processes.start_check(team.command, @batch)
   @due_to_start.pop_front()
@@ -190,24 +209,23 @@ fn Runner.start_attempt(edit self, index: Int) {
 
 fn Runner.handle(edit self, event: children.Event<Int>) {
   match event {
-    :output(index, bytes) | :error(index, bytes) => {
-      edit running = @running[index]
-      running.output.add(bytes)
-      running.output_size += bytes.size
-    }
+    :output(index, bytes) | :error(index, bytes) => @running[index].output.add(bytes)
     :writable(_) => panic("a check is sent no input")
     :exited(index, run) => @finish_attempt(index, run)
   }
 }
 
 fn Runner.finish_attempt(edit self, index: Int, run: exec.RunResult) {
-  running = @running.swap_remove(index) else panic("an attempt ends once, after it has started")
+  Running { output, started } =
+    @running.swap_remove(index) else panic("an attempt ends once, after it has started")
   edit team_run = @runs[index]
-  duration = Clock.monotonic() - running.started
+  duration = Clock.monotonic() - started
   var attempt = processes.attempt_of(run, duration, team_run.team.timeout_seconds)
   if @orphans.may_be_from(index, run, @checks, @running.keys()) { attempt.group = :still_running }
+  attempt.bytes_left_out = output.bytes_left_out()
   team_run.attempts.push(attempt)
-  @output_sizes[output_name(team_run.team.name, team_run.attempts.size)] = running.output_size
+  @output_sizes[output_name(team_run.team.name, team_run.attempts.size)] = output.saved_size()
+  if not output.is_finished() { @unfinished_outputs.push_back(output) }
   log_attempt(team_run.team.name, team_run.attempts.size, attempt)
   if verdicts.needs_rerun(team_run.attempts, @reruns) { @due_to_start.push_back(index) }
 }
@@ -215,6 +233,9 @@ fn Runner.finish_attempt(edit self, index: Int, run: exec.RunResult) {
 fn log_attempt(team: Str, number: Int, attempt: Attempt) {
   which: List<(LogLine, LogLine)> = [("team", "{team}"), ("attempt", "{number}")]
   processes.log_group(attempt.group, which)
+  if attempt.bytes_left_out > 0 {
+    logging.log(:warn, "an output was cut", which, [("bytes_left_out", attempt.bytes_left_out)])
+  }
 
   how: List<(LogLine, LogLine)> = [
     ("outcome", "{attempt.outcome()}"),

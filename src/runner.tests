@@ -108,3 +108,11 @@ test "a time limit is enforced while other checks are still being started" {
   expect runs.count(run => run.verdict() is :timed_out) == 100
   expect runs[0].attempts[0].group is :killed
 }
+
+test "a long tail is written in pieces, since no check is watched during a write" {
+  Exec.register("check", Script { steps: [:stdout("x".repeat(7_000_000))] })
+  registered = Registry { reruns: 0, max_output_bytes: 6_000_000, teams: [team("loud", 1m)] }
+  runs = run_checks(registered, "batch", Results.create("out"))
+  expect runs[0].attempts[0].bytes_left_out == 1_000_000
+  expect Disk.write_at.calls.all(call => call.args.data.size <= 1 << 20)
+}

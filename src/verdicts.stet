@@ -27,7 +27,7 @@ pub Ending is Shown {
 // it, and `still_running` if the group wasn't seen to end even then.
 pub type Group = exited | killed | still_running
 
-pub data Attempt { ending: Ending, group: Group, duration: Duration }
+pub data Attempt { ending: Ending, group: Group, duration: Duration, bytes_left_out: Int = 0 }
 
 pub type Outcome = passed | rejected | timed_out | crashed | interrupted
 

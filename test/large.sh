@@ -36,7 +36,7 @@ code=0
 grep -q 'for lack of file descriptors' err
 
 cat > loud.json <<'END'
-{"reruns": 0, "teams": [
+{"reruns": 0, "max_output_bytes": 200000000, "teams": [
   {"name": "loud", "owners": ["ann"], "command": ["head", "-c", "200000000"], "timeout_seconds": 45}
 ]}
 END
