@@ -49,6 +49,12 @@ for stream in - /dev/stdin; do
   printf 'b\na\n' | expect_exit 2 "$PROGRAM" --registry sorted.json --out piped "$stream"
 done
 
+# So would this one, if the pipe had another name.
+sed 's/"grep", "^id,"/"sh", "-c", "! grep -q BAD \\"$0\\""/' teams.json > no_bad.json
+ln -s /dev/stdin input
+echo BAD | expect_exit 2 "$PROGRAM" --registry no_bad.json --out linked input
+expect_text err "isn't a file or a folder"
+
 expect_exit 2 "$PROGRAM" --registry missing.json --out unused bad.csv
 expect_text err 'no such file or folder'
 
