@@ -1,0 +1,62 @@
+#!/bin/sh
+# Runs the built program on every kind of thing that a batch's location can lead to.
+set -eu
+trap 'echo "failed for: $location"; cat out err' EXIT
+
+cat > teams.json <<'END'
+{"reruns": 0, "teams": [
+  {"name": "ads", "owners": ["ann"], "command": ["printf", "%s"], "timeout_seconds": 30}
+]}
+END
+
+# The runner's input and its descriptor 7 are pipes.
+expect_exit() {
+  rm -rf results
+  code=0
+  echo BAD | "$PROGRAM" --registry teams.json --out results -- "$location" 7<&0 > out 2> err ||
+    code=$?
+  [ "$code" = "$1" ]
+}
+
+expect_refused() {
+  expect_exit 2
+  grep -qF "isn't a file or a folder" err
+  [ ! -e results ]
+}
+
+expect_checked() {
+  expect_exit 0
+  [ "$(cat results/ads.1.log)" = "$location" ]
+  [ "$(wc -l < err)" = 1 ]
+}
+
+# by_every_route EXPECTATION TARGET: directly, by a link, and by a chain through a linked folder.
+by_every_route() {
+  rm -f link folder/chain
+  ln -s "$2" link
+  ln -s ../link folder/chain
+  for location in "$2" link "$PWD/link" linked_folder/chain; do "$1"; done
+}
+
+mkdir folder
+ln -s folder linked_folder
+ln -s loop loop
+echo id > file
+mkfifo pipe ./-pipe
+python3 -c 'import socket; socket.socket(socket.AF_UNIX).bind("socket")'
+
+for target in pipe socket /dev/null /dev/zero /dev/stdin //dev/./stdin /dev/fd/7 /proc/self/fd/0; do
+  by_every_route expect_refused "$target"
+done
+
+for location in -pipe /proc/thread-self/fd/0; do expect_refused; done
+
+# The last ones can't be looked up.
+for target in file folder . / missing loop file/below s3://lake/orders; do
+  by_every_route expect_checked "$target"
+done
+
+location="https://example.com/$(printf %05000d 0)"
+expect_checked
+
+trap - EXIT
