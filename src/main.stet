@@ -122,11 +122,18 @@ fn main() -> u8 {
     return io.report(exit_not_started, "consumer-gate: can't use the registry: {e}")
   }
 
+  if locations.is_special_file("{options.batch.setting()}") {
+    return io.report(
+      exit_not_started,
+      "consumer-gate: can't use the batch: {options.batch.text()} isn't a file or a folder",
+    )
+  }
+
   results = Results.create(options.out.path()) catch e {
     return io.report(exit_not_started, "consumer-gate: can't use the output folder: {e}")
   }
 
-  batch = locations.as_operand(options.batch)
+  batch = locations.as_operand(options.batch.text())
   with LogQueue = log_queue.Lines.new() {
     with Log = QueuedLog {} {
       tasks.cancel_when(() => judge_until_signal(registered, batch, results), log_queue.write_lines)

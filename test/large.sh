@@ -37,8 +37,9 @@ grep -q 'for lack of file descriptors' err
 
 cat > loud.json <<'END'
 {"reruns": 0, "max_output_bytes": 200000000, "teams": [
-  {"name": "loud", "owners": ["ann"], "command": ["head", "-c", "200000000"], "timeout_seconds": 45}
+  {"name": "loud", "owners": ["ann"], "command": ["sh", "-c", "head -c 200000000 /dev/zero"],
+   "timeout_seconds": 45}
 ]}
 END
-"$PROGRAM" --registry loud.json --out loud /dev/zero > out
+"$PROGRAM" --registry loud.json --out loud batch > out
 [ "$(wc -c < loud/loud.1.log)" = 200000000 ]
