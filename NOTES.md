@@ -1,9 +1,7 @@
 # Notes
 
 ## Open questions about the spec
-1. Should the runner kill processes that have lost their tracker? Now it reports them and leaves
-   them running. It can't tell them from one that's left by a child which it inherited, and could
-   kill that.
+None.
 
 ## Rules that must always hold
 1. A batch is released only when every required team ends as passed or flaky.
@@ -51,7 +49,8 @@
   process which SIGKILL didn't end, in a wait of between 1 and 10 seconds, or which lost its
   tracker. The report changes no outcome, and the process may run on after the runner exits.
 - A check's parent is the process that tracks its group. If that gets SIGKILL, the attempt has
-  crashed or timed out, and its other processes aren't killed, even those still in its group.
+  crashed or timed out, and its other processes are reported and left running, even those still in
+  its group.
 - Nothing says whose a surviving process is. So when one is first seen, every attempt that has just
   ended by a kill is reported as `still_running`. The same goes for one that's left by a child which
   the runner inherited, and for an attempt after which the runner can't look.
