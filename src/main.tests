@@ -83,6 +83,11 @@ test "a bad registry, folder or location starts no check" with scenarios {
       stderr: "consumer-gate: can't use the registry: no team is registered\n",
     }
 
+    registered = read_file("teams.json") else panic("the scene has a registry")
+    write_file("zero.json", registered.replace("20000000", "0"))
+    refused = run_command("--registry zero.json --out out batch")
+    expect refused.exit_code == 2 and refused.stderr.contains("max_output_bytes")
+
     expect run_command("--registry missing.json --out out batch").exit_code == 2
     expect run_command("--registry teams.json --out out ''").exit_code == 2
     write_file("out/verdict.json", "from an earlier run")
