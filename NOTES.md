@@ -70,6 +70,8 @@ None.
   hasn't taken by then are lost. Without a signal the runner waits for it, even to exit with 3.
 - A line that can't be written, because the reader has left or its disk is full, is lost. That
   changes neither the verdict nor the exit code.
+- Stet's runtime adds a line of its own when a process survives SIGKILL. If the log is full it drops
+  that one, and says so later. The runner's line about the same group is kept.
 - A verdict that's already saved stays, even one to release, if a signal then comes or the summary
   can't be printed. The exit code isn't 0.
 - A notify command runs after the verdict is saved and the log so far is written, and gets one
