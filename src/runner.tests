@@ -84,6 +84,23 @@ test "an attempt that got SIGKILL isn't rerun if an orphan is running, or may be
   expect run_one_team(reruns: 5).attempts.map(attempt => attempt.group) == [:killed, :still_running]
 }
 
+test "an orphan is found even if its parent exits while the runner looks" {
+  Exec.register("check", hangs)
+  (run, _) = tasks.all(
+    () => run_one_team(reruns: 1),
+    () => {
+      _ = tasks.sleep(1s)
+      Exec.orphans.extend([Orphan { pid: 900 }, Orphan { pid: 901, is_running: true }])
+
+      // The list was made too early to have the second, and then the first was found to have
+      // exited.
+      Exec.adopted.answer_next(:ok([]))
+    },
+  )
+
+  expect run.attempts.map(attempt => attempt.group) == [:still_running]
+}
+
 test "an orphan only counts against an attempt that had ended when it was first seen" {
   // The owner's attempt is killed after 12 seconds. The other team's end before that, or after it.
   teams = [team("owner", 10s), team("other", each(1s, 3s, 8s, 11s, 1m))]
