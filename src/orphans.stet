@@ -44,16 +44,35 @@ pub fn Orphans.may_be_from(
   was_suspect = @suspects.swap_remove(team)
   if not involved_kill(run) { return false }
 
-  :ok(ids) = Exec.adopted() else return true
-  if ids.all(id => @seen.has(id)) { return was_suspect }
+  has_new = @look_for_new() else return true
+  if not has_new { return was_suspect }
 
-  @seen.extend(ids)
   for other in others {
     is_tracked = checks.child(other) is some(tracker) and not Exec.has_ended(tracker)
     if not is_tracked { @suspects.add(other) }
   }
 
   true
+}
+
+// Whether an orphan is running that hadn't been seen. Returns none if they can't be listed.
+fn Orphans.look_for_new(edit self) -> Bool? {
+  claim if result is not none { Exec.adopted returned :ok(_) }
+
+  loop {
+    :ok(running) = Exec.adopted() else return none
+    if @note_new(running) { return true }
+
+    // One that exited while that list was made may have left children that it doesn't have.
+    :ok(exited) = Exec.unreaped() else return none
+    if not @note_new(exited) { return false }
+  }
+}
+
+fn Orphans.note_new(edit self, ids: [Int]) -> Bool {
+  has_new = ids.any(id => not @seen.has(id))
+  @seen.extend(ids)
+  has_new
 }
 
 fn involved_kill(run: exec.RunResult) -> Bool {
