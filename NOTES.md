@@ -29,7 +29,7 @@ None.
   exception. Any other code, a signal, or a program that's missing or can't be run is a crash, and
   is never rerun.
 - A start also counts as a shortage if the process that was to track the check can't be loaded, dies
-  or doesn't answer in 30 seconds, since that says nothing against the team's program.
+  before the check runs or doesn't answer in 30 seconds, since that says nothing against the team.
 - Only a required team can block the release, even by a timeout or a crash. A team is required
   unless it says otherwise.
 - A flaky check's owners are named in the verdict and the log, and the registry may give a command

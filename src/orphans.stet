@@ -21,7 +21,10 @@ pub type Orphans {
 // From now on, a process that loses its tracker becomes the runner's own child.
 pub fn Orphans.adopt() -> Orphans {
   _ = Exec.adopt_orphans()  // If this fails, so does every `Exec.adopted`.
-  Orphans { seen: if Exec.adopted() is :ok(ids) { Set.of(ids) } else { Set() } }
+  var seen = Set<Int>()
+  if Exec.adopted() is :ok(running) { seen.extend(running) }
+  if Exec.unreaped() is :ok(exited) { seen.extend(exited) }
+  Orphans { seen }
 }
 
 // Whether a team's run that has just ended may have left a process behind. A failure to list them
@@ -36,7 +39,7 @@ pub fn Orphans.may_be_from(
   // The library's word is only taken for a run that never started, or that ended with nothing left
   // and its tracker alive. For any other, the runner has looked for itself.
   claim if not result {
-    run.status is :not_runnable | :failed(_)
+    (run.status is :not_runnable | :failed(_) and run.status != :failed(:other))
       or (run.complete and run.stop_result is none and run.status != :killed(9))
       or Exec.adopted returned :ok(_)
   }
@@ -53,6 +56,13 @@ pub fn Orphans.may_be_from(
   }
 
   true
+}
+
+// Whether any orphan, running or not, has appeared since the last search. It's false if they can't
+// be listed.
+pub fn Orphans.has_unseen(self) -> Bool {
+  (Exec.adopted() is :ok(running) and running.any(id => not @seen.has(id)))
+    or (Exec.unreaped() is :ok(exited) and exited.any(id => not @seen.has(id)))
 }
 
 // Whether an orphan is running that hadn't been seen. Returns none if they can't be listed.
@@ -76,6 +86,7 @@ fn Orphans.note_new(edit self, ids: [Int]) -> Bool {
 }
 
 fn involved_kill(run: exec.RunResult) -> Bool {
-  if run.status is :not_runnable | :failed(_) { return false }
+  // With `:other`, the tracker may have been killed before it could report the start.
+  if run.status is :not_runnable | :failed(_) { return run.status == :failed(:other) }
   not run.complete or run.stop_result is not none or run.status == :killed(sigkill)
 }

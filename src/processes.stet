@@ -2,6 +2,7 @@
 import exec
 import logging
 import unix
+import ./orphans { Orphans }
 import ./registry { CommandLine }
 import ./shortages
 import ./verdicts { Attempt, Ending, Group }
@@ -29,16 +30,21 @@ spec fn is_about_program(error_number: Int) -> Bool {
 }
 
 // Fails if the runner is short of something that a start takes.
-pub fn start_check(command: CommandLine, batch: Str) -> exec.StartResult {
+pub fn start_check(command: CommandLine, batch: Str, orphans: Orphans) -> exec.StartResult {
   claim before exec.start(_, options) { options.group is :tree(wait) and wait == 2s }
 
   // A start that failed is only left to count as a crash if nothing had run out. Where the reason
-  // could mean either, the system has said that it's the program.
+  // could mean either, the system has said that it's the program, or else the check was seen to
+  // have run.
   claim if succeeds and result is :failed(reason) {
     reason is not :too_many
       and if reason is :busy | :other {
         any FileInfo.take_cause(_) returned cause {
-          cause is some(error) and is_about_program(error.number)
+          if cause is some(error) {
+            is_about_program(error.number)
+          } else {
+            Orphans.has_unseen returned true
+          }
         }
       }
   }
@@ -62,6 +68,10 @@ pub fn start_check(command: CommandLine, batch: Str) -> exec.StartResult {
   started = exec.start(with_arguments(command, [batch]), options)
   if started is :failed(reason) {
     cause = FileInfo.take_cause(reason)
+
+    // A tracker that its check killed at once fails in the same way as one that couldn't be loaded.
+    // But then the check has become an orphan.
+    if reason is :other and cause is none and orphans.has_unseen() { return started }
     if shortages.behind_failed_start(reason, cause?.number) is some(shortage) { fail shortage }
   }
 

@@ -181,7 +181,7 @@ fn Runner.start_attempt(edit self, index: Int) {
 
   // One check is started. It's this team's, and its events will carry this team's index.
   claim exec.start.calls.size <= 1
-  claim before processes.start_check(command, batch) {
+  claim before processes.start_check(command, batch, _) {
     command == (old @runs)[index].team.command and batch == old @batch
   }
 
@@ -198,7 +198,7 @@ fn Runner.start_attempt(edit self, index: Int) {
   TeamRun { team, attempts } = @runs[index]
   output = Output(@results.create_output(team.name, attempts.size + 1), @max_output_bytes)
   started = Clock.monotonic()
-  child = processes.start_check(team.command, @batch)
+  child = processes.start_check(team.command, @batch, @orphans)
   @due_to_start.pop_front()
   @running[index] = Running { output, started }
   stop = exec.StopOptions { grace: processes.grace, read_after: processes.outsider_wait }
