@@ -101,6 +101,20 @@ test "an orphan is found even if its parent exits while the runner looks" {
   expect run.attempts.map(attempt => attempt.group) == [:still_running]
 }
 
+test "an orphan counts against an attempt whose tracker was dying when it was first seen" {
+  teams = [team("other", 10s), team("owner", 10s + each(10ms, 400ms))]
+  Exec.register("check", hangs)
+  (runs, _) = tasks.all(
+    () => run_checks(Registry { reruns: 1, teams }, "batch", Results.create("out")),
+    () => {
+      _ = tasks.sleep(12s)
+      Exec.orphans.push(Orphan { pid: 900, is_running: true })
+    },
+  )
+
+  expect runs[1].attempts.map(attempt => attempt.group) == [:still_running]
+}
+
 test "an orphan only counts against an attempt that had ended when it was first seen" {
   // The owner's attempt is killed after 12 seconds. The other team's end before that, or after it.
   teams = [team("owner", 10s), team("other", each(1s, 3s, 8s, 11s, 1m))]
