@@ -52,8 +52,9 @@ None.
   crashed or timed out, and its other processes are reported and left running, even those still in
   its group.
 - Nothing says whose a surviving process is. So when one is first seen, every attempt that has just
-  ended by a kill is reported as `still_running`. The same goes for one that's left by a child which
-  the runner inherited, and for an attempt after which the runner can't look.
+  ended by a kill, or does in the next half second, is reported as `still_running`. The same goes
+  for one that's left by a child which the runner inherited, and for an attempt after which the
+  runner can't look.
 - A check gets the runner's working folder, its variables apart from those named `STET_…`, and no
   input. It can't gain privileges, as with sudo, since the runner might then be unable to kill it.
 - A check's standard output and error go to one file, and count together against its limit.

@@ -9,13 +9,21 @@ import exec
 // A tracker survives every other signal.
 const sigkill = 9
 
-// Nothing says whose an orphan is, except that its tracker had ended by the time it was first seen.
+// A tracker that has been killed passes on orphans before it has ended. That usually lasts well
+// under a millisecond, and this allows for a busy machine.
+const time_to_die = 500ms
+
+// Nothing says whose an orphan is, except that its tracker had ended or was dying by the time it
+// was first seen.
 pub type Orphans {
   // At first these are the children that the runner began with, such as a shell's `> >(tee log)`.
   seen: Set<Int>,
 
   // The teams whose tracker had ended at such a time, and whose attempt isn't recorded yet.
   suspects: Set<Int> = Set(),
+
+  // The latest such time.
+  last_found: MonotonicTime? = none,
 }
 
 // From now on, a process that loses its tracker becomes the runner's own child.
@@ -48,8 +56,11 @@ pub fn Orphans.may_be_from(
   if not involved_kill(run) { return false }
 
   has_new = @look_for_new() else return true
-  if not has_new { return was_suspect }
+  if not has_new {
+    return was_suspect or (@last_found is some(time) and Clock.monotonic() - time < time_to_die)
+  }
 
+  @last_found = Clock.monotonic()
   for other in others {
     is_tracked = checks.child(other) is some(tracker) and not Exec.has_ended(tracker)
     if not is_tracked { @suspects.add(other) }
