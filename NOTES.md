@@ -10,7 +10,8 @@ None.
 4. A rerun starts only after every process of the earlier attempt is gone, even one that left its
    group.
 5. The verdict lists each registered team exactly once, with the output of every attempt.
-6. Every check starts at once, and a hung one is killed at its own team's time limit.
+6. Every check that isn't carried starts at once, and a hung one is killed at its own team's time
+   limit.
 7. An attempt's saved output has all that its processes printed, if they finish within 2 seconds of
    the check's exit and within its time limit.
 8. A check that leaves nothing behind isn't waited for.
@@ -19,6 +20,13 @@ None.
 11. No team is called crashed because of the runner's own shortage.
 12. A saved output is whole, or says exactly how much is missing. For rules 5, 7 and 9, one that's
     cut at `max_output_bytes` counts as whole.
+13. A verdict is only carried over to the same batch and the same check.
+14. A resumed run releases only when every team that's required today is passed or flaky, whether
+    carried or run.
+15. A resumed run's results list each of today's teams once, with every attempt's output, even after
+    the earlier folder is deleted.
+16. A resume never changes the earlier results. One that's refused runs no check, and leaves nothing
+    in `--out`.
 
 ## Other rules
 - A hung check is rerun, like one that rejects. No later pass makes up for it: one timeout or crash
@@ -78,3 +86,18 @@ None.
 - A notify command runs after the verdict is saved and the log so far is written, and gets one
   minute. Its standard output is discarded. If it fails, that's logged and the decision stands.
 - A registry with no teams or with an unknown field is refused, and so is an empty batch location.
+- Locations are compared as the checks get them, so `batch`, `./batch` and `batch/` all differ.
+- Only files count toward a folder's contents, including hidden ones. An empty folder doesn't, nor
+  do permissions, nor whether a file is reached by a link. A file is never the same as a folder.
+- A batch can't be read in full if it holds a link that leads nowhere or back to a folder above it,
+  or if a file changes while it's being read. The run says nothing of that, and only a resume does.
+- Results that are kept inside the batch's folder are part of its contents for the next run.
+- If only one of two runs has a `--batch-id`, their ids differ.
+- An earlier verdict.json is also damaged if it has an unknown field, no team, a team twice or one
+  with no attempts, or if any part disagrees with the rest, such as the decision or an output's
+  name. That goes for teams that are no longer registered too.
+- An output that's to be carried counts as missing if it's a link or can't be read.
+- Carried outputs are copied before any check starts. If one can't be written, the exit code is 3.
+  From then on they're like any other output, so no verdict is saved if one is removed.
+- A run that has released its batch can be resumed too.
+- A resume that's refused after the batch was read may leave `--out` as an empty folder.
