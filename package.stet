@@ -2,7 +2,9 @@ stet 55 sha384:26ddffcae810c9e652173bd82c143449b901fbec22662ef3d37be99e9c436ea6b
 
 // All that this program may access. If its code needs more, stet check says what to add.
 limits src/main.stet
-  may read $--registry, $1
+  // A link in a batch may lead anywhere, and its digest has to cover what the checks will read.
+  may read anything
   may edit $--out
   may run anything
+  only src/digests may use system.Path.any_links
   only src/processes may use exec.any_program

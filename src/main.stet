@@ -1,10 +1,11 @@
-// consumer-gate --registry FILE --out FOLDER BATCH
+// consumer-gate --registry FILE --out FOLDER [--batch-id TEXT] BATCH
 //
 // Runs every registered team's check against a batch, and says whether to release or hold it.
 import cli
 import io
 import sockets
 import tasks
+import ./batches { Batch, BatchId }
 import ./locations { Location }
 import ./log_queue { LogQueue, QueuedLog }
 import ./notices
@@ -19,11 +20,15 @@ import ./verdicts { always_answered, ever_passed }
 data Options {
   registry: cli.File,  // the JSON file that lists the teams
   out: cli.File,       // a new or empty folder for the results
+  batch_id: BatchId?,  // names the batch's version, so that its contents needn't be read
   batch: Location,     // the batch's path or URL, which each check gets as its last argument
 }
 
 Options is cli.Cli {
-  registry as "--registry FILE", out as "--out FOLDER", batch as "BATCH"
+  registry as "--registry FILE",
+  out as "--out FOLDER",
+  batch_id as "--batch-id TEXT",
+  batch as "BATCH"
 }
 
 // After a signal, this is long enough to kill every group and wait for it.
@@ -37,7 +42,7 @@ const exit_hold: u8 = 1
 const exit_not_started: u8 = 2
 const exit_unfinished: u8 = 3
 
-fn judge_batch(registered: Registry, batch: Str, results: Results) -> u8 {
+fn judge_batch(registered: Registry, batch: Batch, results: Results) -> u8 {
   // The exit code only says to release a batch once that's been decided, and the verdict is saved.
   claim if succeeds and result == 0 {
     (any Report.new(_, _) returned made { made.decision is :release })
@@ -47,7 +52,7 @@ fn judge_batch(registered: Registry, batch: Str, results: Results) -> u8 {
   // No batch reaches a required team whose check never passed it, or ever hung or crashed on it.
   claim if succeeds and result == 0 {
     any runner.run_checks(_, checked, _) returned runs {
-      checked == batch
+      checked == batch.location
         and runs.size == registered.teams.size
         and every index, team in registered.teams {
           if team.required {
@@ -65,7 +70,7 @@ fn judge_batch(registered: Registry, batch: Str, results: Results) -> u8 {
   // Owners are sent to a verdict that's there.
   claim before notices.report_flaky_checks(_, _, _) { Results.save_verdict returned _ }
 
-  report = Report(batch, runner.run_checks(registered, batch, results))
+  report = Report(batch, runner.run_checks(registered, batch.location, results))
   results.save_verdict(report.to_json())
   notices.report_flaky_checks(report, registered.notify, results.path)
   log_queue.flush()  // The summary comes last, if both streams go to one place.
@@ -73,9 +78,9 @@ fn judge_batch(registered: Registry, batch: Str, results: Results) -> u8 {
   if report.decision is :release { exit_release } else { exit_hold }
 }
 
-fn judge_until_signal(registered: Registry, batch: Str, results: Results) -> u8 {
+fn judge_until_signal(registered: Registry, batch: Batch, path: Path, results: Results) -> u8 {
   (exit_code, received) = sockets.until_signal([:int, :term, :hup], time_to_stop, () => {
-    code = judge_batch(registered, batch, results) catch e {
+    code = judge_batch(registered, batch.identified(path), results) catch e {
       io.report(exit_unfinished, "consumer-gate: can't finish: {e}")
     }
 
@@ -112,7 +117,7 @@ fn main() -> u8 {
   claim before cli.read<Options>(_, _, _, _, prints_help) { not prints_help }
 
   // No check is given a location that it could take for an option.
-  claim before judge_batch(_, batch, _) { not batch.starts_with("-") }
+  claim before judge_batch(_, batch, _) { not batch.location.starts_with("-") }
 
   options = cli.read<Options>("consumer-gate", prints_help: false) catch e {
     return report_usage(e)
@@ -122,7 +127,8 @@ fn main() -> u8 {
     return io.report(exit_not_started, "consumer-gate: can't use the registry: {e}")
   }
 
-  if locations.is_special_file("{options.batch.setting()}") {
+  path: Path = "{options.batch.setting()}"
+  if locations.is_special_file(path) {
     return io.report(
       exit_not_started,
       "consumer-gate: can't use the batch: {options.batch.text()} isn't a file or a folder",
@@ -133,10 +139,13 @@ fn main() -> u8 {
     return io.report(exit_not_started, "consumer-gate: can't use the output folder: {e}")
   }
 
-  batch = locations.as_operand(options.batch.text())
+  batch = Batch { location: locations.as_operand(options.batch.text()), id: options.batch_id }
   with LogQueue = log_queue.Lines.new() {
     with Log = QueuedLog {} {
-      tasks.cancel_when(() => judge_until_signal(registered, batch, results), log_queue.write_lines)
+      tasks.cancel_when(
+        () => judge_until_signal(registered, batch, path, results),
+        log_queue.write_lines,
+      )
     }
   }
 }

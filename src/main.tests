@@ -188,6 +188,29 @@ fn saved_report() -> Report {
   json.decode_strict<Report>(read_file("out/verdict.json") else panic("no verdict was saved"))
 }
 
+test "the verdict identifies the batch as it was before any check started" with scenarios {
+  with_teams([team("ads")], () => {
+    Exec.register("ads", passes)
+    write_file("batch", "abc")
+    process = start_command("--registry teams.json --out out batch")
+    scenarios.wait(5s)
+    write_file("batch", "fixed")
+    expect process.wait_for_exit(10s) == 0 and saved_report().batch_id is none
+    expect saved_report().batch_digest
+      == "file:ba7816bf8f01cfea414140de5dae2223b00361a396177a9cb410ff61f20015ad"
+  })
+}
+
+test "an id stands in for the contents, and is never empty" with scenarios {
+  with_teams([team("ads")], () => {
+    Exec.register("ads", passes)
+    write_file("batch", "abc")
+    expect run_command("--registry teams.json --out out --batch-id '' batch").exit_code == 2
+    expect run_command("--registry teams.json --out out --batch-id v1 batch").exit_code == 0
+    expect saved_report().batch_id == "v1" and saved_report().batch_digest is none
+  })
+}
+
 // What a check does in one attempt, and the outcome that this has to get.
 table Behavior | code: Int | run_time: Duration | outcome: Str {
   pass         | 0         | 5s                 | "passed"

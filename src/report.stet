@@ -2,16 +2,21 @@
 import json { Json }
 import time
 import unicode
+import ./batches { Batch, BatchId }
 import ./gate { Decision, TeamRun }
 import ./results { output_name }
 import ./verdicts { Group, Outcome, Verdict }
 
-pub data Report is Json {
+pub data Report {
   batch: Text,
+  batch_id: BatchId?,
+  batch_digest: Text?,
   decision: Decision,
   blocked_by: List<Text>,
   teams: List<TeamReport>,
 }
+
+pub Report is Json { writes_null = true }
 
 pub data TeamReport is Json {
   name: Text,
@@ -31,8 +36,12 @@ pub data AttemptReport is Json {
   bytes_left_out: Int,
 }
 
-pub fn Report.new(batch: Str, runs: [TeamRun]) -> Report {
-  claim result.batch == batch and result.decision == gate.decide(runs)
+pub fn Report.new(batch: Batch, runs: [TeamRun]) -> Report {
+  claim result.batch == batch.location
+    and result.batch_id == batch.id
+    and result.batch_digest == batch.digest
+
+  claim result.decision == gate.decide(runs)
   claim result.blocked_by
     == runs
       .filter(run => run.team.required and run.verdict() is not :passed | :flaky)
@@ -60,7 +69,9 @@ pub fn Report.new(batch: Str, runs: [TeamRun]) -> Report {
   }
 
   Report {
-    batch,
+    batch: batch.location,
+    batch_id: batch.id,
+    batch_digest: batch.digest,
     decision: gate.decide(runs),
     blocked_by: runs.filter(run => run.blocks_release()).map(run => run.team.name),
     teams: runs.map(run => team_report(run)),

@@ -10,9 +10,11 @@ test "the saved verdict has each attempt, and names its output" {
     ],
   }
 
-  expect Report("batch-7", [run]).to_json() == """
+  expect Report(Batch { location: "batch-7", id: "v1" }, [run]).to_json() == """
     \{
       "batch": "batch-7",
+      "batch_id": "v1",
+      "batch_digest": null,
       "decision": "hold",
       "blocked_by": [
         "ads"
