@@ -1,5 +1,6 @@
 // The decision to release or hold a batch.
 import ./registry { Team }
+import ./results { output_name }
 import ./verdicts { Attempt, Verdict, always_answered, ever_passed, verdict_of }
 
 // A team, and the attempts of its check that have ended, oldest first.
@@ -12,6 +13,14 @@ pub fn TeamRun.verdict(self) -> Verdict {
   claim result == verdict_of(@attempts)
 
   verdict_of(@attempts)
+}
+
+// The name and the size of each attempt's saved output.
+pub fn TeamRun.outputs(self) -> List<(Text, Int)> {
+  List.filled_by(
+    @attempts.size,
+    at => (output_name(@team.name, at + 1), @attempts[at].output_bytes),
+  )
 }
 
 pub fn TeamRun.blocks_release(self) -> Bool { @team.required and not @verdict().accepts_batch }

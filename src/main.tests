@@ -305,6 +305,7 @@ test "an output is whole, or says how much is missing, and no outcome changes" (
       == expected_outcomes(Plan { required: true, behaviors: [behavior; 3] }, reruns: 1)
     for attempt in attempts {
       expect read_file_bytes("out/{attempt.output}") == expected_output(printed, limit)
+      expect attempt.output_bytes == expected_output(printed, limit).size
       expect attempt.bytes_left_out == left_out
     }
 

@@ -11,13 +11,15 @@ pub type TeamName = Text
 // A program and its arguments.
 pub type CommandLine = List<Text> where it.size > 0 and not it[0].is_empty(), "must name a program"
 
+pub type Owners = List<Text> where it.size > 0, "must name at least one owner"
+
 pub type TimeLimit = time.Seconds where it > 0s, "must be more than 0"
 
 pub type OutputLimit = Int where it >= 1, "must be at least 1"
 
 pub data Team is Json {
   name: TeamName,
-  owners: List<Text> where it.size > 0, "must name at least one owner",
+  owners: Owners,
   command: CommandLine,
   timeout_seconds: TimeLimit,
   required: Bool = true,

@@ -4,6 +4,7 @@ import time
 import unicode
 import ./batches { Batch, BatchId }
 import ./gate { Decision, TeamRun }
+import ./registry { CommandLine, Owners, TeamName, TimeLimit }
 import ./results { output_name }
 import ./verdicts { Group, Outcome, Verdict }
 
@@ -19,8 +20,10 @@ pub data Report {
 pub Report is Json { writes_null = true }
 
 pub data TeamReport is Json {
-  name: Text,
-  owners: List<Text>,
+  name: TeamName,
+  owners: Owners,
+  command: CommandLine,
+  timeout_seconds: TimeLimit,
   required: Bool,
   verdict: Verdict,
   attempts: List<AttemptReport>,
@@ -33,6 +36,7 @@ pub data AttemptReport is Json {
   group: Group,
   seconds: time.Seconds,
   output: Text,
+  output_bytes: Int,
   bytes_left_out: Int,
 }
 
@@ -53,6 +57,8 @@ pub fn Report.new(batch: Batch, runs: [TeamRun]) -> Report {
     listed = result.teams[index]
     listed.name == run.team.name
       and listed.owners == run.team.owners
+      and listed.command == run.team.command
+      and listed.timeout_seconds == run.team.timeout_seconds
       and listed.required == run.team.required
       and listed.verdict == run.verdict()
       and listed.attempts.size == run.attempts.size
@@ -64,6 +70,7 @@ pub fn Report.new(batch: Batch, runs: [TeamRun]) -> Report {
       listed.outcome == attempt.outcome()
         and listed.group == attempt.group
         and listed.output == output_name(run.team.name, at + 1)
+        and listed.output_bytes == attempt.output_bytes
         and listed.bytes_left_out == attempt.bytes_left_out
     }
   }
@@ -83,6 +90,8 @@ fn team_report(run: TeamRun) -> TeamReport {
   TeamReport {
     name: team.name,
     owners: team.owners,
+    command: team.command,
+    timeout_seconds: team.timeout_seconds,
     required: team.required,
     verdict: run.verdict(),
     attempts: List.filled_by(attempts.size, index => AttemptReport {
@@ -91,6 +100,7 @@ fn team_report(run: TeamRun) -> TeamReport {
       group: attempts[index].group,
       seconds: attempts[index].duration,
       output: output_name(team.name, index + 1),
+      output_bytes: attempts[index].output_bytes,
       bytes_left_out: attempts[index].bytes_left_out,
     }),
   }

@@ -6,7 +6,13 @@ test "the saved verdict has each attempt, and names its output" {
     team: Team { name: "ads", owners: ["ann"], command: ["check"], timeout_seconds: 1m },
     attempts: [
       Attempt { ending: :exited(1), group: :exited, duration: 1.5s },
-      Attempt { ending: :timed_out, group: :killed, duration: 62s, bytes_left_out: 17 },
+      Attempt {
+        ending: :timed_out,
+        group: :killed,
+        duration: 62s,
+        output_bytes: 30,
+        bytes_left_out: 17,
+      },
     ],
   }
 
@@ -25,6 +31,10 @@ test "the saved verdict has each attempt, and names its output" {
           "owners": [
             "ann"
           ],
+          "command": [
+            "check"
+          ],
+          "timeout_seconds": 60,
           "required": true,
           "verdict": "timed_out",
           "attempts": [
@@ -34,6 +44,7 @@ test "the saved verdict has each attempt, and names its output" {
               "group": "exited",
               "seconds": 1.5,
               "output": "ads.1.log",
+              "output_bytes": 0,
               "bytes_left_out": 0
             },
             \{
@@ -42,6 +53,7 @@ test "the saved verdict has each attempt, and names its output" {
               "group": "killed",
               "seconds": 62,
               "output": "ads.2.log",
+              "output_bytes": 30,
               "bytes_left_out": 17
             }
           ]

@@ -8,7 +8,7 @@ import ./orphans { Orphans }
 import ./outputs { Output }
 import ./processes
 import ./registry { OutputLimit, Registry, Team }
-import ./results { Results, output_name }
+import ./results { Results }
 import ./verdicts { Attempt, earns_rerun }
 
 // An attempt that hasn't ended. The runner copies its output to the file. If the check wrote there
@@ -33,7 +33,6 @@ type Runner {
   running: Map<Int, Running> = Map(),
   due_to_start: Deque<Int>,
   unfinished_outputs: Deque<Output> = Deque(),  // Those of ended attempts that are being cut.
-  output_sizes: Map<Text, Int> = Map(),         // For each ended attempt, by file name.
 }
   claim every run in @runs { earned_each_rerun(run.attempts, @reruns) }
   claim @due_to_start.all(index => 0 <= index < @runs.size)
@@ -123,7 +122,10 @@ pub fn run_checks(registered: Registry, batch: Str, results: Results) -> List<Te
     fail e
   }
 
-  for name, size in runner.output_sizes { results.verify_output(name, size) }
+  for run in runner.runs {
+    for (name, size) in run.outputs() { results.verify_output(name, size) }
+  }
+
   runner.runs
 }
 
@@ -222,9 +224,9 @@ fn Runner.finish_attempt(edit self, index: Int, run: exec.RunResult) {
   duration = Clock.monotonic() - started
   var attempt = processes.attempt_of(run, duration, team_run.team.timeout_seconds)
   if @orphans.may_be_from(index, run, @checks, @running.keys()) { attempt.group = :still_running }
+  attempt.output_bytes = output.saved_size()
   attempt.bytes_left_out = output.bytes_left_out()
   team_run.attempts.push(attempt)
-  @output_sizes[output_name(team_run.team.name, team_run.attempts.size)] = output.saved_size()
   if not output.is_finished() { @unfinished_outputs.push_back(output) }
   log_attempt(team_run.team.name, team_run.attempts.size, attempt)
   if verdicts.needs_rerun(team_run.attempts, @reruns) { @due_to_start.push_back(index) }

@@ -27,7 +27,13 @@ pub Ending is Shown {
 // it, and `still_running` if the group wasn't seen to end even then.
 pub type Group = exited | killed | still_running
 
-pub data Attempt { ending: Ending, group: Group, duration: Duration, bytes_left_out: Int = 0 }
+pub data Attempt {
+  ending: Ending,
+  group: Group,
+  duration: Duration,
+  output_bytes: Int = 0,  // The size of its saved output.
+  bytes_left_out: Int = 0,
+}
 
 pub type Outcome = passed | rejected | timed_out | crashed | interrupted
 
