@@ -8,6 +8,8 @@ pub type BatchId = Text where not it.is_empty(), "can't be empty"
 // couldn't be read in full.
 pub data Batch { location: Text, id: BatchId? = none, digest: Text? = none }
 
+pub fn Batch.is_identified(self) -> Bool { @id is not none or @digest is not none }
+
 // Adds the digest of what's at `path`, unless the id stands in for it.
 pub fn Batch.identified(self, path: Path) -> Batch {
   claim if succeeds { result.location == @location and result.id == @id }

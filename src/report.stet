@@ -17,7 +17,10 @@ pub data Report {
   teams: List<TeamReport>,
 }
 
-pub Report is Json { writes_null = true }
+pub Report is Json {
+  writes_null = true
+  is_saved = true
+}
 
 pub data TeamReport is Json {
   name: TeamName,

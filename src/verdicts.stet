@@ -23,6 +23,18 @@ pub Ending is Shown {
   }
 }
 
+// Reads what `text` wrote. Saved verdicts have those words, so a change to them stops a resume.
+pub fn Ending.parse(text: Str) -> Ending? {
+  if text.strip_prefix("exited with ") is some(code) { return :exited(try code.to_int()) }
+  if text.strip_prefix("couldn't start: ") is some(reason) { return :not_started(reason) }
+  if text.strip_prefix("killed by signal ") is some(signal) {
+    return :killed_by_signal(try signal.to_int())
+  }
+
+  plain: List<Ending> = [:timed_out, :needed_terminal, :interrupted]
+  plain.first_where(ending => "{ending}" == text)
+}
+
 // What became of an attempt's process group. It's `killed` if the runner had to end any process in
 // it, and `still_running` if the group wasn't seen to end even then.
 pub type Group = exited | killed | still_running

@@ -35,3 +35,7 @@ test "a first pass, a crash or a group that's still running ends the attempts" {
   expect not needs_rerun(attempts([:exited(1), each(:exited(2), :interrupted)]), 5)
   expect not needs_rerun([Attempt { ending: :timed_out, group: :still_running, duration: 1m }], 5)
 }
+
+test "an ending is read back from its words" (ending: Ending) {
+  expect Ending.parse("{ending}") == ending
+}

@@ -1,0 +1,74 @@
+import ./registry { CommandLine, TimeLimit }
+
+const batch = Batch { location: "batch", digest: "file:00" }
+
+fn run_with(name: Str, codes: [Int]) -> TeamRun {
+  TeamRun {
+    team: Team { name, owners: ["ann"], command: ["check"], timeout_seconds: 1m },
+    attempts: codes.map(code => Attempt { ending: :exited(code), group: :exited, duration: 1s }),
+  }
+}
+
+fn held_run() -> Text {
+  Report(batch, [run_with("ads", [0]), run_with("bi", [1, 2])]).to_json()
+}
+
+test "whatever was saved is read back, unless it doesn't identify its batch" (
+  given: Batch,
+  command: CommandLine,
+  timeout_seconds: TimeLimit,
+  required: Bool,
+  first: Attempt,
+  reruns: List<Attempt>,
+) {
+  team = Team { name: "ads", owners: ["ann"], command, timeout_seconds, required }
+  runs: List<TeamRun> = [TeamRun { team, attempts: [first] + reruns }, run_with("bi", [0])]
+  source = Report(given, runs).to_json()
+  if given.id is none and given.digest is none {
+    expect parse(source) fails Unusable.unidentified
+  } else {
+    expect parse(source) == SavedRun { batch: given, runs }
+  }
+}
+
+test "a verdict from before runs could be resumed doesn't identify its batch" {
+  expect parse("""
+    \{"batch": "batch", "decision": "release", "blocked_by": [], "teams": [
+      \{"name": "ads", "owners": ["ann"], "required": true, "verdict": "passed", "attempts": [
+        \{"outcome": "passed", "reason": "exited with 0", "group": "exited", "seconds": 1,
+         "output": "ads.1.log", "bytes_left_out": 0}]}]}
+    """) fails Unusable.unidentified
+}
+
+test "a file that's cut short, or has a wrong field, is damaged" {
+  source = held_run()
+  damaged = each(
+    source.first_bytes(each(0, 1, 100, source.size - 3)),
+    "\{}",
+    source.replace(`"required"`, `"needed": 1, "required"`),
+    source.replace(`"ads`, `"../ads`),
+  )
+  expect parse(damaged) fails Unusable.malformed(_)
+}
+
+test "a verdict has to follow from its attempts" {
+  (right, wrong) = each(
+    (`"verdict": "crashed"`, `"verdict": "passed"`),
+    (`"outcome": "rejected"`, `"outcome": "passed"`),
+    (`"crashed"`, `"passed"`),
+    ("exited with 2", "exited with 0"),
+  )
+  expect parse(held_run().replace(right, wrong)) fails Unusable.wrong_verdict("bi")
+  expect parse(Report(batch, [run_with("bi", [])]).to_json()) fails Unusable.wrong_verdict("bi")
+}
+
+test "a file whose other parts disagree is damaged" {
+  source = each(
+    held_run().replace(`"hold"`, `"release"`),
+    held_run().replace("ads.1.log", each("bi.1.log", "../ads.1.log")),
+    held_run().replace("exited with 2", "went wrong"),
+    Report(batch, []).to_json(),
+    Report(batch, [run_with("ads", [0]), run_with("ads", [1])]).to_json(),
+  )
+  expect parse(source) fails Unusable.inconsistent
+}
