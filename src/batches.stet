@@ -20,3 +20,20 @@ pub fn Batch.identified(self, path: Path) -> Batch {
 
   Batch { ..self, digest: if @id is none { digests.digest_of(path) } else { none } }
 }
+
+pub table Difference | message: LogLine {
+  location           | "the location differs"
+  id                 | "the id differs"
+  contents           | "the contents differ"
+  unreadable         | "the contents differ, in that they can't be read in full"
+}
+
+// Returns none only if this is known to be the earlier batch.
+pub fn Batch.difference_from(self, earlier: Batch) -> Difference? {
+  claim (result is none) == (self == earlier and (@id is not none or @digest is not none))
+
+  if @location != earlier.location { return :location }
+  if @id != earlier.id { return :id }
+  if not @is_identified() { return :unreadable }
+  if @digest != earlier.digest { :contents } else { none }
+}

@@ -4,7 +4,12 @@ import ./results { output_name }
 import ./verdicts { Attempt, Verdict, always_answered, ever_passed, verdict_of }
 
 // A team, and the attempts of its check that have ended, oldest first.
-pub data TeamRun { team: Team, attempts: List<Attempt> = [] }
+pub data TeamRun {
+  team: Team,
+  attempts: List<Attempt> = [],
+  carried_from: Text? = none,  // The folder of the run being resumed, if the attempts are from it.
+  earlier_verdict: Verdict? = none,  // The team's verdict in that run, even if it isn't carried.
+}
 
 pub type Decision = release | hold
 
@@ -14,6 +19,8 @@ pub fn TeamRun.verdict(self) -> Verdict {
 
   verdict_of(@attempts)
 }
+
+pub fn TeamRun.is_carried(self) -> Bool { @carried_from is not none }
 
 // The name and the size of each attempt's saved output.
 pub fn TeamRun.outputs(self) -> List<(Text, Int)> {

@@ -89,7 +89,7 @@ pub fn Report.new(batch: Batch, runs: [TeamRun]) -> Report {
 }
 
 fn team_report(run: TeamRun) -> TeamReport {
-  TeamRun { team, attempts } = run
+  TeamRun { team, attempts, .. } = run
   TeamReport {
     name: team.name,
     owners: team.owners,

@@ -197,7 +197,7 @@ fn Runner.start_attempt(edit self, index: Int) {
   // Once the group has ended, nothing else keeps the attempt waiting for long.
   claim before Children<Int>.add(_, _, _, _, stop) { stop.read_after is some(wait) and wait < 1s }
 
-  TeamRun { team, attempts } = @runs[index]
+  TeamRun { team, attempts, .. } = @runs[index]
   output = Output(@results.create_output(team.name, attempts.size + 1), @max_output_bytes)
   started = Clock.monotonic()
   child = processes.start_check(team.command, @batch, @orphans)

@@ -1,0 +1,78 @@
+import ./verdicts { Attempt, Ending, Group }
+
+const batch = Batch { location: "batch", digest: "file:00" }
+const ads = Team { name: "ads", owners: ["ann"], command: ["check"], timeout_seconds: 1m }
+
+fn ran(team: Team, endings: [Ending], group: Group = :exited) -> TeamRun {
+  TeamRun { team, attempts: endings.map(ending => Attempt { ending, group, duration: 1s }) }
+}
+
+fn plan_one(team: Team, before: TeamRun) -> TeamRun {
+  plan([team], batch, SavedRun { batch, runs: [before] }, "first")[0]
+}
+
+test "a team is carried if it accepted the batch, or is optional today" {
+  (endings, has_accepted): (List<Ending>, Bool) = each(
+    ([:exited(0)], true),
+    ([:exited(1), :exited(0)], true),
+    ([:exited(1)], false),
+    ([:exited(2)], false),
+    ([:timed_out, :exited(0)], false),
+  )
+  before = ran(Team { ..ads, required: each(true, false) }, endings)
+  team = Team { ..ads, owners: ["bo"], required: each(true, false) }
+  afresh = TeamRun { team, earlier_verdict: before.verdict() }
+  expect plan_one(team, before)
+    == if has_accepted or not team.required {
+      TeamRun { ..afresh, attempts: before.attempts, carried_from: "first" }
+    } else {
+      afresh
+    }
+}
+
+test "a team whose command or time limit has changed runs again, even if it's optional" {
+  changed = each(
+    Team { ..ads, command: ["check", ""] },
+    Team { ..ads, timeout_seconds: 1m + each(1ms, -1ms) },
+  )
+  team = Team { ..changed, required: each(true, false) }
+  expect plan_one(team, ran(ads, [:exited(0)])) == TeamRun { team, earlier_verdict: :passed }
+}
+
+test "teams are matched by name, and listed as they are today" {
+  [a, b, c] = ["a", "b", "c"].map(name => Team { ..ads, name }) else panic("there are three")
+  earlier = SavedRun { batch, runs: [ran(a, [:exited(0)]), ran(b, [:exited(2)], :still_running)] }
+  planned = plan([c, a], batch, earlier, "first")
+  expect planned.size == 2 and planned[0] == TeamRun { team: c }
+  expect planned[1].team == a and planned[1].is_carried()
+}
+
+test "a group that's still running only stops a resume if its team would run" {
+  passed = ran(ads, [:exited(0)], :still_running)
+  hung = ran(ads, [:timed_out], :still_running)
+  expect plan_one(ads, passed).is_carried()
+  expect plan_one(Team { ..ads, required: false }, hung).is_carried()
+  expect plan_one(ads, hung) fails Refusal.still_running("ads")
+  expect plan_one(Team { ..ads, command: ["other"] }, passed) fails Refusal.still_running("ads")
+}
+
+test "another batch is refused, with what differs" {
+  named = Batch { location: "batch", id: "v1" }
+  unread = Batch { location: "batch" }
+  (earlier, today, difference): (Batch, Batch, Difference) = each(
+    (batch, Batch { ..batch, location: "./batch" }, :location),
+    (named, Batch { ..named, location: "other" }, :location),
+    (named, Batch { ..named, id: "v2" }, :id),
+    (named, batch, :id),
+    (batch, named, :id),
+    (batch, Batch { ..batch, digest: "file:01" }, :contents),
+    (batch, unread, :unreadable),
+    (unread, unread, :unreadable),
+  )
+  expect plan(
+    [ads],
+    today,
+    SavedRun { batch: earlier, runs: [] },
+    "first",
+  ) fails Refusal.other_batch(difference)
+}
