@@ -22,15 +22,19 @@ pub Report is Json {
   is_saved = true
 }
 
-pub data TeamReport is Json {
+pub data TeamReport {
   name: TeamName,
   owners: Owners,
   command: CommandLine,
   timeout_seconds: TimeLimit,
   required: Bool,
   verdict: Verdict,
+  carried_from: Text?,
+  earlier_verdict: Verdict?,
   attempts: List<AttemptReport>,
 }
+
+pub TeamReport is Json { writes_null = true }
 
 // `output` names a file in the folder of results.
 pub data AttemptReport is Json {
@@ -64,6 +68,8 @@ pub fn Report.new(batch: Batch, runs: [TeamRun]) -> Report {
       and listed.timeout_seconds == run.team.timeout_seconds
       and listed.required == run.team.required
       and listed.verdict == run.verdict()
+      and listed.carried_from == run.carried_from
+      and listed.earlier_verdict == run.earlier_verdict
       and listed.attempts.size == run.attempts.size
   }
 
@@ -89,7 +95,7 @@ pub fn Report.new(batch: Batch, runs: [TeamRun]) -> Report {
 }
 
 fn team_report(run: TeamRun) -> TeamReport {
-  TeamRun { team, attempts, .. } = run
+  TeamRun { team, attempts, carried_from, earlier_verdict } = run
   TeamReport {
     name: team.name,
     owners: team.owners,
@@ -97,6 +103,8 @@ fn team_report(run: TeamRun) -> TeamReport {
     timeout_seconds: team.timeout_seconds,
     required: team.required,
     verdict: run.verdict(),
+    carried_from,
+    earlier_verdict,
     attempts: List.filled_by(attempts.size, index => AttemptReport {
       outcome: attempts[index].outcome(),
       reason: "{attempts[index].ending}",
@@ -123,5 +131,11 @@ pub fn Report.summary(self) -> Text {
 
 fn TeamReport.summary_row(self) -> List<Text> {
   outcomes = @attempts.map(attempt => "{attempt.outcome}")
-  [@name, if @required { "required" } else { "optional" }, "{@verdict}", "({outcomes.join(", ")})"]
+  mark = if @carried_from is none { "" } else { " carried" }
+  [
+    @name,
+    if @required { "required" } else { "optional" },
+    "{@verdict}",
+    "({outcomes.join(", ")}){mark}",
+  ]
 }

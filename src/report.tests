@@ -37,6 +37,8 @@ test "the saved verdict has each attempt, and names its output" {
           "timeout_seconds": 60,
           "required": true,
           "verdict": "timed_out",
+          "carried_from": null,
+          "earlier_verdict": null,
           "attempts": [
             \{
               "outcome": "rejected",
@@ -60,6 +62,26 @@ test "the saved verdict has each attempt, and names its output" {
         }
       ]
     }
+
+    """
+}
+
+test "a carried team's line ends with one space and the word, however long the others are" {
+  team = Team { name: "billing", owners: ["ann"], command: ["check"], timeout_seconds: 1m }
+  pass = Attempt { ending: :exited(0), group: :exited, duration: 1s }
+  runs: List<TeamRun> = [
+    TeamRun { team, attempts: [pass], carried_from: "first", earlier_verdict: :passed },
+    TeamRun {
+      team: Team { ..team, name: "ads" },
+      attempts: [Attempt { ..pass, ending: :exited(1) }, pass],
+      earlier_verdict: :crashed,
+    },
+  ]
+
+  expect Report(Batch { location: "batch" }, runs).summary() == """
+    billing  required  passed  (passed) carried
+    ads      required  flaky   (rejected, passed)
+    release
 
     """
 }

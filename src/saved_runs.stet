@@ -56,7 +56,12 @@ pub fn parse(source: [u8]) -> SavedRun {
 
 fn run_of(listed: TeamReport) -> TeamRun {
   TeamReport { name, owners, command, timeout_seconds, required, .. } = listed
-  var run = TeamRun { team: Team { name, owners, command, timeout_seconds, required } }
+  var run = TeamRun {
+    team: Team { name, owners, command, timeout_seconds, required },
+    carried_from: listed.carried_from,
+    earlier_verdict: listed.earlier_verdict,
+  }
+
   for saved in listed.attempts {
     attempt = Attempt {
       ending: Ending.parse(saved.reason) else fail Unusable.inconsistent,

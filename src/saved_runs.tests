@@ -1,4 +1,5 @@
 import ./registry { CommandLine, TimeLimit }
+import ./verdicts { Verdict }
 
 const batch = Batch { location: "batch", digest: "file:00" }
 
@@ -20,9 +21,14 @@ test "whatever was saved is read back, unless it doesn't identify its batch" (
   required: Bool,
   first: Attempt,
   reruns: List<Attempt>,
+  carried_from: Text?,
+  earlier_verdict: Verdict?,
 ) {
   team = Team { name: "ads", owners: ["ann"], command, timeout_seconds, required }
-  runs: List<TeamRun> = [TeamRun { team, attempts: [first] + reruns }, run_with("bi", [0])]
+  runs: List<TeamRun> = [
+    TeamRun { team, attempts: [first] + reruns, carried_from, earlier_verdict },
+    run_with("bi", [0]),
+  ]
   source = Report(given, runs).to_json()
   if given.id is none and given.digest is none {
     expect parse(source) fails Unusable.unidentified
