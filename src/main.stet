@@ -6,6 +6,7 @@ import io
 import sockets
 import tasks
 import ./batches { Batch, BatchId }
+import ./gate { TeamRun }
 import ./locations { Location }
 import ./log_queue { LogQueue, QueuedLog }
 import ./notices
@@ -51,7 +52,7 @@ fn judge_batch(registered: Registry, batch: Batch, results: Results) -> u8 {
 
   // No batch reaches a required team whose check never passed it, or ever hung or crashed on it.
   claim if succeeds and result == 0 {
-    any runner.run_checks(_, checked, _) returned runs {
+    any runner.run_checks(_, _, _, checked, _) returned runs {
       checked == batch.location
         and runs.size == registered.teams.size
         and every index, team in registered.teams {
@@ -64,13 +65,17 @@ fn judge_batch(registered: Registry, batch: Batch, results: Results) -> u8 {
 
   // What's saved is the report of this run.
   claim before Results.save_verdict(_, saved) {
-    any runner.run_checks(_, _, _) returned runs { saved == Report(batch, runs).to_json() }
+    any runner.run_checks(_, _, _, _, _) returned runs { saved == Report(batch, runs).to_json() }
   }
 
   // Owners are sent to a verdict that's there.
   claim before notices.report_flaky_checks(_, _, _) { Results.save_verdict returned _ }
 
-  report = Report(batch, runner.run_checks(registered, batch.location, results))
+  planned = registered.teams.map(team => TeamRun { team })
+  runs = runner.run_checks(
+    planned, registered.reruns, registered.max_output_bytes, batch.location, results,
+  )
+  report = Report(batch, runs)
   results.save_verdict(report.to_json())
   notices.report_flaky_checks(report, registered.notify, results.path)
   log_queue.flush()  // The summary comes last, if both streams go to one place.

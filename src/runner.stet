@@ -7,7 +7,7 @@ import ./gate { TeamRun }
 import ./orphans { Orphans }
 import ./outputs { Output }
 import ./processes
-import ./registry { OutputLimit, Registry, Team }
+import ./registry { OutputLimit }
 import ./results { Results }
 import ./verdicts { Attempt, earns_rerun }
 
@@ -34,25 +34,31 @@ type Runner {
   due_to_start: Deque<Int>,
   unfinished_outputs: Deque<Output> = Deque(),  // Those of ended attempts that are being cut.
 }
-  claim every run in @runs { earned_each_rerun(run.attempts, @reruns) }
+  claim every run in @runs { run.is_carried() or earned_each_rerun(run.attempts, @reruns) }
   claim @due_to_start.all(index => 0 <= index < @runs.size)
 
   // A team that's owed an attempt is either due to start or running, once. No other team is either.
   claim every index, run in @runs {
     @due_to_start.count(due => due == index) + (if @running.has(index) { 1 } else { 0 })
-      == if is_owed_attempt(run.attempts, @reruns) { 1 } else { 0 }
+      == if is_owed_attempt(run, @reruns) { 1 } else { 0 }
   }
 
 spec fn earned_each_rerun(attempts: [Attempt], reruns: Int) -> Bool {
   every count in 1..attempts.size { earns_rerun(attempts[..count], reruns) }
 }
 
-spec fn is_owed_attempt(attempts: [Attempt], reruns: Int) -> Bool {
-  attempts.size == 0 or earns_rerun(attempts, reruns)
+spec fn is_owed_attempt(run: TeamRun, reruns: Int) -> Bool {
+  not run.is_carried() and (run.attempts.size == 0 or earns_rerun(run.attempts, reruns))
 }
 
-spec fn has_teams(runs: [TeamRun], teams: [Team]) -> Bool {
-  runs.size == teams.size and every index in 0..runs.size { runs[index].team == teams[index] }
+// Whether nothing has changed but the attempts of teams that aren't carried.
+pub spec fn follows_plan(runs: [TeamRun], planned: [TeamRun]) -> Bool {
+  runs.size == planned.size and every index in 0..runs.size {
+    runs[index].team == planned[index].team
+      and runs[index].carried_from == planned[index].carried_from
+      and runs[index].earlier_verdict == planned[index].earlier_verdict
+      and if planned[index].is_carried() { runs[index].attempts == planned[index].attempts }
+  }
 }
 
 // Whether `Children` has reported the end of a team's attempt, and of its whole group.
@@ -67,11 +73,11 @@ spec fn every_group_has_ended(index: Int) -> Bool {
   after Runner.start_attempt(_, started) returned _ { started != index or group_has_ended(index) }
 }
 
-// Whether each exit code on a team's record is one that `Children` reported for that team.
+// Whether each exit code that isn't carried is one that `Children` reported for that team.
 spec fn has_reported_codes(runs: [TeamRun]) -> Bool {
   every index, run in runs {
     every attempt in run.attempts {
-      if attempt.ending is :exited(code) { has_exited_with(index, code) }
+      if not run.is_carried() and attempt.ending is :exited(code) { has_exited_with(index, code) }
     }
   }
 }
@@ -82,18 +88,26 @@ spec fn has_exited_with(index: Int, code: Int) -> Bool {
   }
 }
 
-// Returns once every check has ended, with the teams in the registry's order. It fails if the
+// Returns once every check has ended, with the teams in the plan's order. It fails if the
 // task is canceled, the runner is short of what a start takes or an output can't be kept, after
 // stopping the checks that are left.
-pub fn run_checks(registered: Registry, batch: Str, results: Results) -> List<TeamRun> {
-  claim if succeeds { has_teams(result, registered.teams) }
+pub fn run_checks(
+  planned: [TeamRun],
+  reruns: Size,
+  max_output_bytes: OutputLimit,
+  batch: Str,
+  results: Results,
+) -> List<TeamRun> {
+  require planned.all(run => run.is_carried() or run.attempts.is_empty())
+  claim if succeeds { follows_plan(result, planned) }
   claim if succeeds { has_reported_codes(result) }
 
-  // Every team got a first attempt, each rerun that the rule gives it, and no other.
+  // Every team that isn't carried got a first attempt, each rerun that the rule gives it, and no
+  // other.
   claim if succeeds {
     every run in result {
-      earned_each_rerun(run.attempts, registered.reruns)
-        and not is_owed_attempt(run.attempts, registered.reruns)
+      run.is_carried()
+        or (earned_each_rerun(run.attempts, reruns) and not is_owed_attempt(run, reruns))
     }
   }
 
@@ -101,15 +115,19 @@ pub fn run_checks(registered: Registry, batch: Str, results: Results) -> List<Te
   claim before Runner.start_attempt(_, index) { every_group_has_ended(index) }
   claim never uses exec.start except [Runner.start_attempt]
 
-  runs = registered.teams.map(team => TeamRun { team })
+  var due_to_start = Deque<Int>()
+  for index, run in planned {
+    if not run.is_carried() { due_to_start.push_back(index) }
+  }
+
   var runner = Runner {
     batch,
-    reruns: registered.reruns,
-    max_output_bytes: registered.max_output_bytes,
+    reruns,
+    max_output_bytes,
     results,
-    runs,
+    runs: copy planned,
     orphans: Orphans.adopt(),
-    due_to_start: Deque.of(List.filled_by(runs.size, index => index)),
+    due_to_start,
   }
 
   runner.run_to_end() catch e {
@@ -130,7 +148,7 @@ pub fn run_checks(registered: Registry, batch: Str, results: Results) -> List<Te
 }
 
 fn Runner.run_to_end(edit self) {
-  proved require @runs.all(run => run.attempts.is_empty())
+  proved require @runs.all(run => run.is_carried() or run.attempts.is_empty())
   claim if succeeds { has_reported_codes(@runs) }
 
   while not (@due_to_start.is_empty() and @running.is_empty() and @unfinished_outputs.is_empty()) {

@@ -1,7 +1,8 @@
 // These tests look at the calls that the runner makes to start and kill processes.
 import exec { FakeExec, FakeStreams, Orphan, Script, Scripts }
+import io
 import system { FakeDisk, FakeLog }
-import ./registry { Team }
+import ./registry { Registry, Team }
 
 with Exec, Scripts = FakeExec.new(),
   Net = FakeStreams.new(),
@@ -14,8 +15,19 @@ fn team(name: Str, limit: Duration) -> Team {
   Team { name, owners: ["ann"], command: ["check"], timeout_seconds: limit }
 }
 
+fn run_registry(registered: Registry) -> List<TeamRun> {
+  planned = registered.teams.map(listed => TeamRun { team: listed })
+  run_checks(
+    planned,
+    registered.reruns,
+    registered.max_output_bytes,
+    "batch",
+    Results.create("out"),
+  )
+}
+
 fn run_one_team(reruns: Size) -> TeamRun {
-  run_checks(Registry { reruns, teams: [team("ads", 1m)] }, "batch", Results.create("out"))[0]
+  run_registry(Registry { reruns, teams: [team("ads", 1m)] })[0]
 }
 
 // Starting and ending a fake check take a few milliseconds.
@@ -105,7 +117,7 @@ test "an orphan counts against an attempt whose tracker was dying when it was fi
   teams = [team("other", 10s), team("owner", 10s + each(10ms, 400ms))]
   Exec.register("check", hangs)
   (runs, _) = tasks.all(
-    () => run_checks(Registry { reruns: 1, teams }, "batch", Results.create("out")),
+    () => run_registry(Registry { reruns: 1, teams }),
     () => {
       _ = tasks.sleep(12s)
       Exec.orphans.push(Orphan { pid: 900, is_running: true })
@@ -120,7 +132,7 @@ test "an orphan only counts against an attempt that had ended when it was first 
   teams = [team("owner", 10s), team("other", each(1s, 3s, 8s, 11s, 1m))]
   Exec.register("check", hangs)
   (runs, _) = tasks.all(
-    () => run_checks(Registry { reruns: 2, teams }, "batch", Results.create("out")),
+    () => run_registry(Registry { reruns: 2, teams }),
     () => {
       _ = tasks.sleep(12s)
       Exec.orphans.push(Orphan { pid: 900, is_running: true })
@@ -135,7 +147,7 @@ test "an orphan only counts against an attempt that had ended when it was first 
 test "a time limit is enforced while other checks are still being started" {
   Exec.register("check", Script { steps: [:sleep(200ms)] })
   teams = List.filled_by(100, index => team("t{index}", 20ms))
-  runs = run_checks(Registry { reruns: 0, teams }, "batch", Results.create("out"))
+  runs = run_registry(Registry { reruns: 0, teams })
   expect runs.count(run => run.verdict() is :timed_out) == 100
   expect runs[0].attempts[0].group is :killed
 }
@@ -143,7 +155,21 @@ test "a time limit is enforced while other checks are still being started" {
 test "a long tail is written in pieces, since no check is watched during a write" {
   Exec.register("check", Script { steps: [:stdout("x".repeat(7_000_000))] })
   registered = Registry { reruns: 0, max_output_bytes: 6_000_000, teams: [team("loud", 1m)] }
-  runs = run_checks(registered, "batch", Results.create("out"))
+  runs = run_registry(registered)
   expect runs[0].attempts[0].bytes_left_out == 1_000_000
   expect Disk.write_at.calls.all(call => call.args.data.size <= 1 << 20)
+}
+
+test "a carried team isn't run, though it has reruns left, and its outputs are still verified" {
+  Exec.register("check", Script {})
+  rejection = Attempt { ending: :exited(1), group: :exited, duration: 1s, output_bytes: 3 }
+  carried = TeamRun { team: team("old", 1m), attempts: [rejection], carried_from: "first" }
+  planned: List<TeamRun> = [carried, TeamRun { team: team("new", 1m) }]
+  results = Results.create("out")
+  results.create_output("old", 1).add("no\n")
+  runs = run_checks(planned, 5, 100, "batch", results)
+  expect runs[0] == carried and runs[1].verdict() is :passed and Exec.spawn.calls.size == 1
+
+  io.remove("out/old.1.log")
+  expect run_checks([carried], 5, 100, "batch", results) fails io.Error { reason: :missing, .. }
 }
