@@ -1,4 +1,4 @@
-// consumer-gate --registry FILE --out FOLDER [--batch-id TEXT] BATCH
+// consumer-gate --registry FILE --out FOLDER [--resume FOLDER] [--batch-id TEXT] BATCH
 //
 // Runs every registered team's check against a batch, and says whether to release or hold it.
 import cli
@@ -6,10 +6,12 @@ import io
 import sockets
 import tasks
 import ./batches { Batch, BatchId }
+import ./earlier_results { EarlierResults }
 import ./gate { TeamRun }
 import ./locations { Location }
 import ./log_queue { LogQueue, QueuedLog }
 import ./notices
+import ./plans
 import ./registry { Registry }
 import ./report { Report }
 import ./results { Results }
@@ -21,6 +23,8 @@ import ./verdicts { always_answered, ever_passed }
 data Options {
   registry: cli.File,  // the JSON file that lists the teams
   out: cli.File,       // a new or empty folder for the results
+  // an earlier run's results for this batch, whose verdicts are kept if they can be
+  resume: cli.File?,
   batch_id: BatchId?,  // names the batch's version, so that its contents needn't be read
   batch: Location,     // the batch's path or URL, which each check gets as its last argument
 }
@@ -28,6 +32,7 @@ data Options {
 Options is cli.Cli {
   registry as "--registry FILE",
   out as "--out FOLDER",
+  resume as "--resume FOLDER",
   batch_id as "--batch-id TEXT",
   batch as "BATCH"
 }
@@ -43,7 +48,12 @@ const exit_hold: u8 = 1
 const exit_not_started: u8 = 2
 const exit_unfinished: u8 = 3
 
-fn judge_batch(registered: Registry, batch: Batch, results: Results) -> u8 {
+fn judge_batch(
+  registered: Registry,
+  batch: Batch,
+  earlier: EarlierResults?,
+  results: Results,
+) -> u8 {
   // The exit code only says to release a batch once that's been decided, and the verdict is saved.
   claim if succeeds and result == 0 {
     (any Report.new(_, _) returned made { made.decision is :release })
@@ -71,7 +81,12 @@ fn judge_batch(registered: Registry, batch: Batch, results: Results) -> u8 {
   // Owners are sent to a verdict that's there.
   claim before notices.report_flaky_checks(_, _, _) { Results.save_verdict returned _ }
 
-  planned = registered.teams.map(team => TeamRun { team })
+  planned = if earlier is some(resumed) {
+    resumed.carry_over(registered.teams, batch, results)
+  } else {
+    registered.teams.map(team => TeamRun { team })
+  }
+
   runs = runner.run_checks(
     planned, registered.reruns, registered.max_output_bytes, batch.location, results,
   )
@@ -83,10 +98,20 @@ fn judge_batch(registered: Registry, batch: Batch, results: Results) -> u8 {
   if report.decision is :release { exit_release } else { exit_hold }
 }
 
-fn judge_until_signal(registered: Registry, batch: Batch, path: Path, results: Results) -> u8 {
+fn judge_until_signal(
+  registered: Registry,
+  batch: Batch,
+  path: Path,
+  earlier: EarlierResults?,
+  results: Results,
+) -> u8 {
   (exit_code, received) = sockets.until_signal([:int, :term, :hup], time_to_stop, () => {
-    code = judge_batch(registered, batch.identified(path), results) catch e {
-      io.report(exit_unfinished, "consumer-gate: can't finish: {e}")
+    code = judge_batch(registered, batch.identified(path), earlier, results) catch e {
+      match e {
+        plans.Refusal(_) | earlier_results.LostOutput(_) =>
+          io.report(exit_not_started, "consumer-gate: can't resume: {e}")
+        else => io.report(exit_unfinished, "consumer-gate: can't finish: {e}")
+      }
     }
 
     log_queue.flush()
@@ -122,7 +147,7 @@ fn main() -> u8 {
   claim before cli.read<Options>(_, _, _, _, prints_help) { not prints_help }
 
   // No check is given a location that it could take for an option.
-  claim before judge_batch(_, batch, _) { not batch.location.starts_with("-") }
+  claim before judge_batch(_, batch, _, _) { not batch.location.starts_with("-") }
 
   options = cli.read<Options>("consumer-gate", prints_help: false) catch e {
     return report_usage(e)
@@ -140,6 +165,10 @@ fn main() -> u8 {
     )
   }
 
+  earlier = options.resume.map(given => EarlierResults.open(given)) catch e {
+    return io.report(exit_not_started, "consumer-gate: can't resume: {e}")
+  }
+
   results = Results.create(options.out.path()) catch e {
     return io.report(exit_not_started, "consumer-gate: can't use the output folder: {e}")
   }
@@ -148,7 +177,7 @@ fn main() -> u8 {
   with LogQueue = log_queue.Lines.new() {
     with Log = QueuedLog {} {
       tasks.cancel_when(
-        () => judge_until_signal(registered, batch, path, results),
+        () => judge_until_signal(registered, batch, path, earlier, results),
         log_queue.write_lines,
       )
     }

@@ -8,9 +8,11 @@ import tasks
 import unix { SignalKind }
 import server/scenarios {
   CommandResult, power_loss, read_file, remove_file, run_command, set_disk_fault, start_command,
-  write_file, read_file_bytes,
+  write_file, read_file_bytes, main_host,
 }
 import ./registry { Team }
+
+with scenarios  // This lets helpers reach the scene's fakes too.
 
 const arguments = "--registry teams.json --out out s3://lake/batch-7"
 const passes = Script { steps: [:sleep(10s), :stdout("fine\n")] }
@@ -517,5 +519,125 @@ test "a notify command that fails or hangs is logged, and the batch is released"
     expect run.exit_code == 0 and Clock.monotonic() - started < 90s
     expect run.stderr.count("error: the owners of a flaky check weren't told") == 2
     expect run.stderr.count("killed a process group") == if script.ignores_signals { 2 } else { 0 }
+  })
+}
+
+fn register(registered: Registry) { write_file("teams.json", json.encode(registered)) }
+
+fn run_into(out: Str, options: Str = "") -> CommandResult {
+  run_command("--registry teams.json --out {out} {options} batch")
+}
+
+fn starts(program: Str) -> Int { Exec.calls.count(words => words[0] == program) }
+
+fn held_teams() -> List<Team> {
+  [team("a"), team("b"), team("c"), team("d", required: false)]
+}
+
+// In the folder `first`, a has passed, b is flaky, c has crashed and d has rejected. c is now
+// fixed.
+fn with_held_run(scene: fn()) {
+  registered = Registry { reruns: 1, max_output_bytes: 9, notify: ["tell"], teams: held_teams() }
+  with_registry(registered, () => {
+    write_file("batch/part/orders.csv", "id,amount\n1,20\n")
+    Exec.register("a", Script { steps: [:stdout("0123456789")] })
+    for name in ["b", "c", "e", "tell"] { Exec.register(name, passes) }
+    Exec.register_once("b", rejects)
+    Exec.register_once("c", crashes)
+    Exec.register("d", Script { code: 1, steps: [:stdout("no\n")] })
+    expect run_into("first").stdout == """
+      a  required  passed    (passed)
+      b  required  flaky     (rejected, passed)
+      c  required  crashed   (crashed)
+      d  optional  rejected  (rejected, rejected)
+      hold: blocked by c
+
+      """
+    scene()
+  })
+}
+
+test "a resume runs only the teams that it can't carry, and tells no owner twice" with scenarios {
+  with_held_run(() => {
+    var teams = [team("e")] + held_teams()
+    teams[1].owners = ["bo"]
+    register(Registry { reruns: 2, notify: ["tell"], teams })
+    expect run_into("out", "--resume first/") == CommandResult {
+      stdout: """
+        e  required  passed    (passed)
+        a  required  passed    (passed) carried
+        b  required  flaky     (rejected, passed) carried
+        c  required  passed    (passed)
+        d  optional  rejected  (rejected, rejected) carried
+        release
+
+        """,
+      stderr: """
+        info: a team was carried team="a" verdict=passed from="first/"
+        info: a team was carried team="b" verdict=flaky from="first/"
+        info: a team was carried team="d" verdict=rejected from="first/"
+        info: an attempt ended team="e" attempt=1 outcome=passed reason="exited with 0"
+        info: an attempt ended team="c" attempt=1 outcome=passed reason="exited with 0"
+
+        """,
+    }
+
+    expect ["a", "b", "c", "d", "e", "tell"].map(name => starts(name)) == [1, 2, 2, 2, 1, 1]
+    listed = saved_report().teams
+    expect listed.map(each => each.carried_from) == [none, "first/", "first/", none, "first/"]
+    expect listed.map(each => each.earlier_verdict) == [none, :passed, :flaky, :crashed, :rejected]
+    expect listed[1].owners == ["bo"] and listed[1].attempts[0].bytes_left_out == 1
+    expect read_file("out/a.1.log") == "01234\n[bytes left out: 1]\n6789"
+    expect read_file("out/d.2.log") == "no\n"
+  })
+}
+
+test "a resumed run can be resumed, though the first is gone" with scenarios {
+  with_held_run(() => {
+    expect run_into("second", "--resume first").exit_code == 0
+    main_host().run_function(() => io.remove_tree("first"))
+    register(Registry {
+      reruns: 0,
+      teams: [team("a"), team("b", limit: 61s), team("d"), Team { ..team("c"), command: ["d"] }],
+    })
+
+    run = run_into("third", "--resume second")
+    expect run.exit_code == 1 and run.stdout == """
+      a  required  passed    (passed) carried
+      b  required  passed    (passed)
+      d  required  rejected  (rejected)
+      c  required  rejected  (rejected)
+      hold: blocked by d, c
+
+      """
+    expect read_file("third/d.2.log") is none
+
+    write_file("batch/part/orders.csv", "id,amount\n1,21\n")
+    expect run_into("fourth", "--resume third") == CommandResult {
+      exit_code: 2,
+      stderr: "consumer-gate: can't resume: this isn't the same batch: the contents differ\n",
+    }
+  })
+}
+
+test "a batch that can't be read is resumed by its id, and no check need run" with scenarios {
+  with_teams([team("a"), team("b")], () => {
+    Exec.register("a", passes)
+    Exec.register("b", hangs)
+    command = "--registry teams.json s3://lake/orders"
+    expect run_command("{command} --out first --batch-id v1").exit_code == 1
+    refused = run_command("{command} --out second --batch-id v2 --resume first")
+    expect refused.exit_code == 2
+    expect refused.stderr.contains("isn't the same batch: the id differs")
+
+    register(Registry { reruns: 0, teams: [team("a"), team("b", required: false)] })
+    run = run_command("{command} --out second --batch-id v1 --resume first")
+    expect run.exit_code == 0 and starts("a") + starts("b") == 2
+    expect run.stdout == """
+      a  required  passed     (passed) carried
+      b  optional  timed_out  (timed_out) carried
+      release
+
+      """
   })
 }

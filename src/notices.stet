@@ -11,7 +11,9 @@ import ./report { Report, TeamReport }
 const time_limit = 1m
 
 pub fn report_flaky_checks(report: Report, notify: CommandLine?, results_folder: Path) {
-  _ = tasks.map(report.teams.filter(team => team.verdict is :flaky), team => {
+  // Telling a carried team's owners was the earlier run's job.
+  flaky = report.teams.filter(team => team.verdict is :flaky and team.carried_from is none)
+  _ = tasks.map(flaky, team => {
     logging.warn("a check is flaky", [
       ("team", "{team.name}"),
       ("owners", "{team.owners.join(", ")}"),

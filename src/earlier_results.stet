@@ -1,0 +1,76 @@
+// The folder of the run that's being resumed. It's only ever read.
+import cli
+import io
+import logging
+import tasks
+import ./batches { Batch }
+import ./gate { TeamRun }
+import ./plans
+import ./registry { Team }
+import ./results { Results }
+import ./saved_runs { SavedRun }
+
+const piece_bytes = 1 << 16
+
+pub type EarlierResults { name: Text, folder: io.Folder, pub readonly saved: SavedRun }
+
+pub data LostOutput { cause: io.Error }
+
+pub LostOutput is Shown {
+  fn text(self) -> LogLine { "an output can't be carried: {@cause}" }
+}
+
+pub fn EarlierResults.open(given: cli.File) -> EarlierResults {
+  folder = io.Folder.open_to_read(given.path())
+  saved = saved_runs.parse(folder.read("verdict.json"))
+  EarlierResults { name: given.text(), folder, saved }
+}
+
+// Returns the plan for today's teams, once the carried ones' outputs are in `results`.
+pub fn EarlierResults.carry_over(
+  self,
+  teams: [Team],
+  batch: Batch,
+  results: Results,
+) -> List<TeamRun> {
+  planned = plans.plan(teams, batch, @saved, @name)
+  carried = planned.filter(run => run.is_carried())
+  for run in carried {
+    for at, (name, size) in run.outputs() {
+      @copy_output(name, size, results.create_output(run.team.name, at + 1))
+    }
+  }
+
+  for run in carried {
+    logging.info("a team was carried", [
+      ("team", "{run.team.name}"),
+      ("verdict", "{run.verdict()}"),
+      ("from", "{@name}"),
+    ])
+  }
+
+  planned
+}
+
+fn EarlierResults.open_output(self, name: Str, size: Int) -> io.File {
+  {
+    file = @folder.open(name)
+    found = file.stat()
+    if found.kind is not :file or found.size != size { fail file.error(:changed) }
+    file
+  } catch e {
+    fail LostOutput { cause: e }
+  }
+}
+
+fn EarlierResults.copy_output(self, name: Str, size: Int, target: io.File) {
+  source = @open_output(name, size)
+  for at in 0..size by piece_bytes {
+    if not tasks.yield_now() { fail target.error(:canceled) }
+    piece = source.read_exact(at, min(size - at, piece_bytes)) catch e {
+      fail LostOutput { cause: e }
+    }
+
+    target.add(piece else fail LostOutput { cause: source.error(:changed) })
+  }
+}
