@@ -20,10 +20,32 @@ pub LostOutput is Shown {
   fn text(self) -> LogLine { "an output can't be carried: {@cause}" }
 }
 
-pub fn EarlierResults.open(given: cli.File) -> EarlierResults {
+pub data OutIsInside {}
+
+pub OutIsInside is Shown {
+  fn text(self) -> LogLine { "--out is inside the earlier folder" }
+}
+
+// Fails for every reason to refuse the resume that can be found without reading the batch, which
+// may take long, and before anything is made at `out`.
+pub fn EarlierResults.open(
+  given: cli.File,
+  teams: [Team],
+  batch: Batch,
+  out: Path,
+) -> EarlierResults {
   folder = io.Folder.open_to_read(given.path())
+  if io.is_within(out, given.path()) { fail OutIsInside {} }
+
   saved = saved_runs.parse(folder.read("verdict.json"))
-  EarlierResults { name: given.text(), folder, saved }
+  if_unchanged = Batch { ..batch, digest: saved.batch.digest }
+  planned = plans.plan(teams, if_unchanged, saved, given.text())
+  earlier = EarlierResults { name: given.text(), folder, saved }
+  for run in planned {
+    for (name, size) in run.outputs() { _ = earlier.open_output(name, size) }
+  }
+
+  earlier
 }
 
 // Returns the plan for today's teams, once the carried ones' outputs are in `results`.
@@ -37,7 +59,14 @@ pub fn EarlierResults.carry_over(
   carried = planned.filter(run => run.is_carried())
   for run in carried {
     for at, (name, size) in run.outputs() {
-      @copy_output(name, size, results.create_output(run.team.name, at + 1))
+      @copy_output(
+        name,
+        size,
+        results.create_output(run.team.name, at + 1),
+      ) catch LostOutput(lost) {
+        results.remove_outputs(carried.flat_map(each => each.outputs()).map(output => output.0))
+        fail lost
+      }
     }
   }
 

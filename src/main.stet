@@ -165,7 +165,10 @@ fn main() -> u8 {
     )
   }
 
-  earlier = options.resume.map(given => EarlierResults.open(given)) catch e {
+  batch = Batch { location: locations.as_operand(options.batch.text()), id: options.batch_id }
+  earlier = options.resume.map(
+    given => EarlierResults.open(given, registered.teams, batch, options.out.path())
+  ) catch e {
     return io.report(exit_not_started, "consumer-gate: can't resume: {e}")
   }
 
@@ -173,7 +176,6 @@ fn main() -> u8 {
     return io.report(exit_not_started, "consumer-gate: can't use the output folder: {e}")
   }
 
-  batch = Batch { location: locations.as_operand(options.batch.text()), id: options.batch_id }
   with LogQueue = log_queue.Lines.new() {
     with Log = QueuedLog {} {
       tasks.cancel_when(

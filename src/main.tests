@@ -641,3 +641,91 @@ test "a batch that can't be read is resumed by its id, and no check need run" wi
       """
   })
 }
+
+fn files_in(folder: Path) -> List<(Text, List<u8>)> {
+  main_host().run_function(() => {
+    names = io.list_names(folder) catch io.Error { reason: :missing, .. } { [] }
+    names.map(name => (name, io.read("{folder}/{name}")))
+  })
+}
+
+fn expect_refusal(words: Str, reason: Str) {
+  calls = Exec.calls.size
+  earlier = files_in("first")
+  run = run_command("--registry teams.json {words}")
+  expect run.exit_code == 2 and run.stdout == "" and run.stderr.contains(reason)
+  expect Exec.calls.size == calls and files_in("out").is_empty() and files_in("first") == earlier
+}
+
+const resumes_first = "--out out --resume first batch"
+
+fn edit_verdict(from: Str, to: Str) {
+  saved = read_file("first/verdict.json") else panic("the first run has ended")
+  write_file("first/verdict.json", saved.replace(from, to))
+}
+
+test "a verdict that's missing, damaged or wrong is refused" with scenarios {
+  with_held_run(() => {
+    edit_verdict(`"verdict": "crashed"`, `"verdict": "passed"`)
+    expect_refusal(resumes_first, "doesn't follow from its attempts")
+    edit_verdict("]", "")
+    expect_refusal(resumes_first, "verdict.json is damaged")
+    remove_file("first/verdict.json")
+    expect_refusal(resumes_first, "verdict.json")
+    expect_refusal("--out out --resume nowhere batch", "nowhere")
+  })
+}
+
+test "a run whose batch wasn't identified can't be resumed" with scenarios {
+  with_teams([team("a")], () => {
+    Exec.register("a", passes)
+    expect run_into("first").exit_code == 0
+    expect_refusal(resumes_first, "doesn't identify its batch")
+    expect_refusal("--batch-id v1 {resumes_first}", "doesn't identify its batch")
+  })
+}
+
+test "another location, id or contents is refused, and the folder can be used again"
+    with scenarios {
+  with_held_run(() => {
+    expect_refusal("--out out --resume first ./batch", "isn't the same batch: the location")
+    expect_refusal("--batch-id v1 {resumes_first}", "isn't the same batch: the id")
+    write_file("batch/.more", "")
+    expect_refusal(resumes_first, "isn't the same batch: the contents")
+    main_host().run_function(() => io.remove_tree("batch"))
+    expect_refusal(resumes_first, "isn't the same batch: the contents")
+    write_file("batch/part/orders.csv", "id,amount\n1,20\n")
+    expect run_into("out", "--resume first").exit_code == 0
+  })
+}
+
+test "an output that's gone or has another size is refused, if it's to be carried" with scenarios {
+  contents: Text? = each(none, "n", "no\n\n")
+  with_held_run(() => {
+    for path in ["first/c.1.log", "first/d.2.log"] {
+      if contents is some(text) { write_file(path, text) } else { remove_file(path) }
+    }
+
+    expect_refusal(resumes_first, "d.2.log")
+    write_file("first/d.2.log", "no\n")
+    expect run_into("out", "--resume first").exit_code == 0
+  })
+}
+
+test "a team that would run beside its earlier group is refused" with scenarios {
+  with_held_run(() => {
+    edit_verdict(`"group": "exited"`, `"group": "still_running"`)
+    expect_refusal(resumes_first, "still_running")
+
+    // The report is carried along with the team.
+    register(Registry { reruns: 0, teams: [team("c", required: false)] })
+    expect run_into("second", "--resume first").exit_code == 0
+    register(Registry { reruns: 0, teams: [team("c")] })
+    expect_refusal("--out out --resume second batch", "still_running")
+  })
+}
+
+test "results can't go inside the earlier ones" with scenarios {
+  out = each("first", "first/again", "./first/deep/er", "batch/../first/again")
+  with_held_run(() => expect_refusal("--out {out} --resume first batch", "inside"))
+}

@@ -19,6 +19,11 @@ pub fn Results.create_output(self, team: TeamName, attempt_number: Int) -> io.Fi
   @folder.create_new(output_name(team, attempt_number), replacing: none)
 }
 
+// Those that are missing are skipped.
+pub fn Results.remove_outputs(self, names: [Text]) {
+  for name in names { @folder.remove(name, durable: false) }
+}
+
 // Checks can reach the folder too, and one that tidies up may remove or rewrite an output.
 pub fn Results.verify_output(self, name: Str, size: Int) {
   found = @folder.stat(name) else fail @folder.error(name, :missing)
