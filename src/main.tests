@@ -729,3 +729,111 @@ test "results can't go inside the earlier ones" with scenarios {
   out = each("first", "first/again", "./first/deep/er", "batch/../first/again")
   with_held_run(() => expect_refusal("--out {out} --resume first batch", "inside"))
 }
+
+// A team as it's registered for one run, and what its check would then do.
+data Listing { has_flag: Bool, has_longer_limit: Bool, plan: Plan }
+type Day = [Listing?; 3] where it.any(listing => listing is not none)
+data Known { listing: Listing, outcomes: List<Text>, day: Int }
+
+test "a chain of resumes matches a simple model" (days: [Day; 3], reruns: [Reruns; 3])
+    with scenarios {
+  with_teams([], () => {
+    write_file("batch", "id")
+    var earlier = Map<Text, Known>()
+    for day, listings in days {
+      var today = Map<Text, Known>(), teams = List<Team>(), to_start = 0
+      for index, slot in listings {
+        listing = slot else continue
+        name = "t{(index + day) % 3}"
+        limit = if listing.has_longer_limit { 2m } else { 1m }
+        teams.push(team(name, listing.plan.required, limit))
+        if listing.has_flag { teams[teams.size - 1].command.push("--strict") }
+
+        if earlier.get(name) is some(known)
+            and known.listing.has_flag == listing.has_flag
+            and known.listing.has_longer_limit == listing.has_longer_limit
+            and (expected_verdict(known.outcomes) is "passed" | "flaky"
+              or not listing.plan.required) {
+          today[name] = Known { ..known, listing }
+          continue
+        }
+
+        outcomes = expected_outcomes(listing.plan, reruns[day])
+        today[name] = Known { listing, outcomes, day }
+        to_start += outcomes.size
+        for number, behavior in listing.plan.behaviors[..outcomes.size] {
+          steps: List<ScriptStep> = [:stdout("{day} {name} {number}"), :sleep(behavior.run_time)]
+          Exec.register_once(name, Script { code: behavior.code, steps })
+        }
+      }
+
+      register(Registry { reruns: reruns[day], teams })
+      calls = Exec.calls.size
+      exit_code = run_into("out", if day == 0 { "" } else { "--resume last" }).exit_code
+      expect Exec.calls.size == calls + to_start
+      main_host().run_function(() => io.remove_tree("last"))
+      expect_results(today, earlier, day, exit_code)
+      main_host().run_function(() => io.rename("out", "last"))
+      earlier = today
+    }
+  })
+}
+
+fn expect_results(today: Map<Text, Known>, earlier: Map<Text, Known>, day: Int, exit_code: Int) {
+  report = saved_report()
+  expect report.teams.map(listed => "{listed.name}") == today.keys()
+
+  var is_held = false
+  for listed in report.teams {
+    known = today[listed.name]
+    verdict = expected_verdict(known.outcomes)
+    expect "{listed.verdict}" == verdict and listed.required == known.listing.plan.required
+    expect listed.attempts.map(attempt => "{attempt.outcome}") == known.outcomes
+    expect listed.carried_from == if known.day == day { none } else { "last" }
+    expect listed.earlier_verdict.map(before => "{before}")
+      == earlier.get(listed.name).map(before => expected_verdict(before.outcomes))
+    for number, attempt in listed.attempts {
+      expect read_file("out/{attempt.output}") == "{known.day} {listed.name} {number}"
+    }
+
+    if listed.required and verdict != "passed" and verdict != "flaky" { is_held = true }
+  }
+
+  expect (report.decision, exit_code) == if is_held { (:hold, 1) } else { (:release, 0) }
+}
+
+test "two runs can resume one folder at once, but only one can use each --out" with scenarios {
+  with_held_run(() => {
+    earlier = files_in("first")
+    outs: List<Text> = ["out", "out", "other"]
+    expect tasks.map(outs, out => run_into(out, "--resume first").exit_code).sorted() == [0, 0, 2]
+    for out in outs { expect read_file("{out}/d.2.log") == "no\n" }
+    expect files_in("first") == earlier
+  })
+}
+
+test "whatever fails, a resume's verdict has its outputs, and the earlier ones stay"
+    with scenarios {
+  with_held_run(() => {
+    earlier = files_in("first")
+    exit_code = simulate(() => run_into("out", "--resume first").exit_code)
+    power_loss()
+
+    expect files_in("first") == earlier
+    if exit_code == 0 { expect saved_report().decision is :release }
+    if read_file("out/verdict.json") is none { return }
+    expect saved_report().teams.map(listed => "{listed.name}") == ["a", "b", "c", "d"]
+    for name in ["a.1.log", "b.1.log", "b.2.log", "d.1.log", "d.2.log"] {
+      expect read_file("out/{name}") == read_file("first/{name}")
+    }
+  })
+}
+
+test "whatever fails, nothing is carried to a batch that has changed" with scenarios {
+  with_held_run(() => {
+    write_file("batch/part/returns.csv", "id\n")
+    calls = Exec.calls.size
+    simulate(() => { expect run_into("out", "--resume first").exit_code != 0 })
+    expect Exec.calls.size == calls and files_in("out").is_empty()
+  })
+}
