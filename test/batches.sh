@@ -45,7 +45,8 @@ echo id > file
 mkfifo pipe ./-pipe
 python3 -c 'import socket; socket.socket(socket.AF_UNIX).bind("socket")'
 
-for target in pipe socket /dev/null /dev/zero /dev/stdin //dev/./stdin /dev/fd/7 /proc/self/fd/0; do
+for target in pipe socket /dev/null /dev/zero /dev/stdin //dev/./stdin /dev/fd/7 /proc/self/fd/0 \
+  /proc/thread-self/fd/0; do
   by_every_route expect_refused "$target"
 done
 

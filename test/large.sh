@@ -23,9 +23,13 @@ mkdir started
 (
   ulimit -n $((5 * teams + 30))
   ulimit -Sn 64
-  "$PROGRAM" --registry many.json --out many batch > out
+  "$PROGRAM" --registry many.json --out many --batch-id v1 batch > out
 )
 [ "$(grep -c '"verdict": "passed"' many/verdict.json)" = $teams ]
+
+# All of them can be carried, which takes no descriptors to speak of.
+(ulimit -n 30; "$PROGRAM" --registry many.json --out again --resume many --batch-id v1 batch > out)
+[ "$(grep -c ' carried$' out)" = $teams ]
 
 # With too few, the run stops. The checks that did start would wait for the others.
 rm started/*
