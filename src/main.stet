@@ -73,6 +73,25 @@ fn judge_batch(
     }
   }
 
+  // Today's teams are listed in order. One is only carried from the same batch and the same check,
+  // and then has the attempts that it had there.
+  claim every runner.run_checks(_, _, _, _, _) returned runs {
+    runs.size == registered.teams.size and every index, run in runs {
+      run.team == registered.teams[index]
+        and if run.is_carried() {
+          earlier is some(resumed)
+            and resumed.saved.batch == batch
+            and batch.is_identified()
+            and plans.is_planned_from(run, resumed.saved.runs)
+        }
+    }
+  }
+
+  // A resume that's refused runs no check.
+  claim before runner.run_checks(_, _, _, _, _) {
+    earlier is none or EarlierResults.carry_over returned _
+  }
+
   // What's saved is the report of this run.
   claim before Results.save_verdict(_, saved) {
     any runner.run_checks(_, _, _, _, _) returned runs { saved == Report(batch, runs).to_json() }
@@ -105,6 +124,11 @@ fn judge_until_signal(
   earlier: EarlierResults?,
   results: Results,
 ) -> u8 {
+  // The batch is judged as it is now, and not as an earlier run found it.
+  claim before judge_batch(_, judged, _, _) {
+    any Batch.identified(given, _) returned found { given == batch and found == judged }
+  }
+
   (exit_code, received) = sockets.until_signal([:int, :term, :hup], time_to_stop, () => {
     code = judge_batch(registered, batch.identified(path), earlier, results) catch e {
       match e {

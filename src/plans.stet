@@ -34,6 +34,12 @@ pub fn plan(teams: [Team], batch: Batch, earlier: SavedRun, folder: Str) -> List
     }
   }
 
+  claim if fails and batch == earlier.batch and batch.is_identified() {
+    any run in earlier.runs {
+      any attempt in run.attempts { attempt.group is :still_running }
+    }
+  }
+
   if batch.difference_from(earlier.batch) is some(found) { fail Refusal.other_batch(found) }
 
   var planned = List<TeamRun>()

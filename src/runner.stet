@@ -150,10 +150,12 @@ pub fn run_checks(
 fn Runner.run_to_end(edit self) {
   proved require @runs.all(run => run.is_carried() or run.attempts.is_empty())
   claim if succeeds { has_reported_codes(@runs) }
+  claim follows_plan(@runs, old @runs)
 
   while not (@due_to_start.is_empty() and @running.is_empty() and @unfinished_outputs.is_empty()) {
     invariant @due_to_start.all(index => every_group_has_ended(index))
     invariant has_reported_codes(@runs)
+    invariant follows_plan(@runs, old @runs)
 
     // Cuts come before starts, so that no team holds the memory and the files of two attempts.
     if not @unfinished_outputs.is_empty() {
@@ -170,6 +172,7 @@ fn Runner.run_to_end(edit self) {
     while @checks.next() is some(event) {
       invariant @due_to_start.all(index => every_group_has_ended(index))
       invariant has_reported_codes(@runs)
+      invariant follows_plan(@runs, old @runs)
 
       @handle(event)
     }
@@ -236,6 +239,8 @@ fn Runner.handle(edit self, event: children.Event<Int>) {
 }
 
 fn Runner.finish_attempt(edit self, index: Int, run: exec.RunResult) {
+  claim follows_plan(@runs, old @runs)
+
   Running { output, started } =
     @running.swap_remove(index) else panic("an attempt ends once, after it has started")
   edit team_run = @runs[index]
