@@ -20,11 +20,12 @@ fn read_batch(batch: Path) -> Text {
   if found.kind is :file { return "file:{codec.hex(hash_file(batch))}" }
 
   // If there's a pipe or a loop anywhere, this finds it before any time is spent on reading.
-  each_file(batch, "", [], (_, _) => {})
+  var above = List<io.Stat>()
+  each_file(batch, "", edit above, (_, _) => {})
 
   // No name has a zero byte, and every hash has the same size, so no two listings run together.
   var listing = Sha256.new()
-  each_file(batch, "", [], (name, path) => {
+  each_file(batch, "", edit above, (name, path) => {
     listing.add(concat([system.raw_name_bytes(name), "\0", hash_file(path)]))
   })
 
@@ -33,16 +34,23 @@ fn read_batch(batch: Path) -> Text {
 
 // Visits the files at or beneath `path` in sorted order, through links. `name` is its path within
 // the batch, and `above` has the folders that lead to it.
-fn each_file(path: Path, name: Str, above: [io.Stat], visit: fn(Str, Path) fails io.Error) {
+fn each_file(
+  path: Path,
+  name: Str,
+  edit above: List<io.Stat>,
+  visit: fn(Str, Path) fails io.Error,
+) {
   found = look_up(path)
   if found.kind is :file { return visit(name, path) }
   if above.any(folder => folder.is_same_file(found)) { fail io.error(path, :invalid) }
 
-  folders = above + [found]
+  above.push(found)
   for child in io.list_names(path) {
     child_path: Path = "{path}/{child}"
-    each_file(child_path.any_links(), "{name}/{child}", folders, visit)
+    each_file(child_path.any_links(), "{name}/{child}", edit above, visit)
   }
+
+  _ = above.pop()
 }
 
 // Nothing but a file or a folder is ever opened, since that could block, or disturb a pipe's
