@@ -58,15 +58,10 @@ pub fn EarlierResults.carry_over(
   planned = plans.plan(teams, batch, @saved, @name)
   carried = planned.filter(run => run.is_carried())
   for run in carried {
-    for at, (name, size) in run.outputs() {
-      @copy_output(
-        name,
-        size,
-        results.create_output(run.team.name, at + 1),
-      ) catch LostOutput(lost) {
-        results.remove_outputs(carried.flat_map(each => each.outputs()).map(output => output.0))
-        fail lost
-      }
+    @copy_outputs(run, results) catch LostOutput(lost) {
+      // This is a refusal too, so it leaves nothing behind.
+      results.remove_outputs(carried.flat_map(each => each.outputs()).map(((name, _)) => name))
+      fail lost
     }
   }
 
@@ -92,8 +87,13 @@ fn EarlierResults.open_output(self, name: Str, size: Int) -> io.File {
   }
 }
 
-fn EarlierResults.copy_output(self, name: Str, size: Int, target: io.File) {
-  source = @open_output(name, size)
+fn EarlierResults.copy_outputs(self, run: TeamRun, results: Results) {
+  for index, (name, size) in run.outputs() {
+    copy_bytes(@open_output(name, size), size, results.create_output(run.team.name, index + 1))
+  }
+}
+
+fn copy_bytes(source: io.File, size: Int, target: io.File) {
   for at in 0..size by piece_bytes {
     if not tasks.yield_now() { fail target.error(:canceled) }
     piece = source.read_exact(at, min(size - at, piece_bytes)) catch e {
