@@ -1,7 +1,10 @@
 # Notes
 
 ## Open questions about the spec
-None.
+- May verdict.json hold a hash of a team's `env`? The ticket on variables is silent on `--resume`,
+  but rule 13 needs a resume to notice a changed `MAX_NULLS`, and rule 18 rules out saving it. So a
+  salted, slow hash is saved. A reader can test guesses against that, and so find a weak password.
+  The other choice is to save nothing, and never carry a team that has or had variables.
 
 ## Rules that must always hold
 1. A batch is released only when every required team ends as passed or flaky.
@@ -20,13 +23,15 @@ None.
 11. No team is called crashed because of the runner's own shortage.
 12. A saved output is whole, or says exactly how much is missing. For rules 5, 7 and 9, one that's
     cut at `max_output_bytes` counts as whole.
-13. A verdict is only carried over to the same batch and the same check.
+13. A verdict is only carried over to the same batch and the same check, which includes its `env`.
 14. A resumed run releases only when every team that's required today is passed or flaky, whether
     carried or run.
 15. A resumed run's results list each of today's teams once, with every attempt's output, even after
     the earlier folder is deleted.
 16. A resume never changes the earlier results. One that's refused runs no check, and leaves nothing
     in `--out`.
+17. A team's variables reach every attempt of its own check, and no other command.
+18. The runner itself never saves or prints a variable's value.
 
 ## Other rules
 - A hung check is rerun, like one that rejects. No later pass makes up for it: one timeout or crash
@@ -65,6 +70,11 @@ None.
   runner can't look.
 - A check gets the runner's working folder, its variables apart from those named `STET_…`, and no
   input. It can't gain privileges, as with sudo, since the runner might then be unable to kill it.
+- A team's `env` is added to those variables, and may have any well-formed name, even `STET_…`.
+- In a team's `PATH`, a relative folder starts from the working folder. An empty `PATH` has none.
+- A check whose variables are too large for the system to pass has crashed.
+- An `env` of `null` is refused. The message about a bad variable gives its place and not its name,
+  since a malformed name may have a value in it.
 - A check's standard output and error go to one file, and count together against its limit.
 - An output is only cut once its attempt has ended, which includes a run that's being stopped. Until
   then its file has the first bytes, up to the limit, and it stays so if the runner gets SIGKILL.
@@ -96,6 +106,8 @@ None.
 - An earlier verdict.json is also damaged if it has an unknown field, no team, a team twice or one
   with no attempts, or if any part disagrees with the rest, such as the decision or an output's
   name. That goes for teams that are no longer registered too.
+- A team in results from before `env` existed had no variables. One whose `env_hash` can't be read
+  counts as having had other variables, so it runs again.
 - An output that's to be carried counts as missing if it's a link or can't be read.
 - Carried outputs are copied before any check starts. If one can't be written, the exit code is 3.
   From then on they're like any other output, so no verdict is saved if one is removed.
