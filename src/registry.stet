@@ -1,6 +1,7 @@
 // The registry: the JSON file that lists the consumer teams and their checks.
 import json { Json }
 import time
+import ./variables { Variables }
 
 // A name is part of its team's file names, and is printed as it is. Those have at most 255 bytes,
 // of which the attempt's number and the rest may take 24.
@@ -23,6 +24,7 @@ pub data Team is Json {
   command: CommandLine,
   timeout_seconds: TimeLimit,
   required: Bool = true,
+  env: Variables = Map(),
 }
 
 // `notify` is run for each flaky team, to tell its owners.
@@ -38,6 +40,10 @@ pub type Invalid = malformed(json.Error) | no_teams | repeated_name(Text)
 pub Invalid is Shown {
   fn text(self) -> LogLine {
     match self {
+      // The library leaves out the place of half a surrogate pair. Its `path` can't be shown, since
+      // a variable's malformed name may have the value in it.
+      :malformed(problem) if problem.logged_path() == "*" and problem.path.contains("].env") =>
+        "a team's env {problem.reason}"
       :malformed(problem) => "{problem}"
       :no_teams => "no team is registered"
       :repeated_name(name) => "the team {name} is registered twice"

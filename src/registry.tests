@@ -50,3 +50,32 @@ test "the limit on an output is a whole number of at least 1, and 20,000,000 by 
   expect problem_after(`"reruns"`, `"max_output_bytes": ` + value + `, "reruns"`)
     .starts_with(`"max_output_bytes": `)
 }
+
+fn with_env(env: Str) -> Text {
+  with_teams([billing.replace(`"owners"`, "\"env\": {env}, \"owners\"")])
+}
+
+test "variables are read as written, in any order, and an empty env is the same as none" {
+  expect parse(with_env(`{"_k9": "", "_K9": " $HOME \"a=b\"\n\u00e9 "}`)).teams[0].env
+    == Map.of_pairs([("_K9", " $HOME \"a=b\"\né "), ("_k9", "")])
+  expect parse(with_env(`{}`)) == parse(with_teams([billing]))
+}
+
+test "a bad env is refused, in a message that says so and has no value in it" {
+  env = each(
+    each("null", "8642", "[]", `"A=8642"`, `["A=8642"]`),
+    `{"` + each("", "9A", "A-B", "A B", "é", `A\u0000`, `A\ud800`, "A=8642") + `": "8642"}`,
+    `{"A": ` + each("8642", "true", "null", `["8642"]`, `{"8642": "8642"}`) + "}",
+    `{"A": "8642` + each(`\u0000`, `\ud800`) + `"}`,
+    `{"A": "8642", "B": "", "` + each("A", `\u0041`) + `": "8642"}`,
+    `{"A": "8642"}, "env": {"B": "8642"}`,
+  )
+  problem = problem_with(with_env(env))
+  expect problem.contains("env") and not problem.contains("8642")
+}
+
+test "no other mistake near a value shows it" {
+  env = each(`{"A": x8642}`, `{"A": "8"8642"}`, `{"A": "8642\q"}`, `{"A=8642"}`, `{}, "A=8642": ""`)
+  problem = problem_with(with_env(env))
+  expect problem != "none" and not problem.contains("8642")
+}
