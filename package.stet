@@ -8,3 +8,4 @@ limits src/main.stet
   may run anything
   only src/digests may use system.Path.any_links
   only src/processes may use exec.any_program
+  only src/processes may use exec.any_env, system.any_setting

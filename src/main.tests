@@ -11,6 +11,7 @@ import server/scenarios {
   write_file, read_file_bytes, main_host,
 }
 import ./registry { Team }
+import ./variables { Name, Value }
 
 with scenarios  // This lets helpers reach the scene's fakes too.
 
@@ -835,5 +836,67 @@ test "whatever fails, nothing is carried to a batch that has changed" with scena
     calls = Exec.calls.size
     simulate(() => { expect run_into("out", "--resume first").exit_code != 0 })
     expect Exec.calls.size == calls and files_in("out").is_empty()
+  })
+}
+
+fn team_with(name: Str, env: [(Name, Value)]) -> Team {
+  Team { ..team(name), env: Map.of_pairs(env) }
+}
+
+// The variables that were added to the runner's, for each start of a program.
+fn variables_given(program: Str) -> List<List<Text>> {
+  var given = List<List<Text>>()
+  for index, words in Exec.calls {
+    if words[0] != program { continue }
+    options = Exec.start_settings[index]
+    expect options.env.is_empty()
+    given.push(options.settings.map(added => "{added.name}={added.value}"))
+  }
+
+  given
+}
+
+test "a team's variables reach each of its attempts, and no other command" with scenarios {
+  teams = [
+    team_with("a", [("DB_URL", "db://a"), ("MAX_NULLS", "")]),
+    team("b"),
+    team_with("c", [("DB_URL", "$HOME")]),
+  ]
+  with_registry(Registry { reruns: 1, teams, notify: ["tell"] }, () => {
+    for name in ["a", "b", "c", "tell"] { Exec.register(name, passes) }
+    for name in ["a", "b"] { Exec.register_once(name, rejects) }
+    Exec.register_once("c", hangs)
+    expect run_command(arguments).exit_code == 1
+    for listed in teams {
+      expect variables_given(listed.name)
+        == List.filled(2, listed.env.map((name, value) => "{name}={value}"))
+    }
+
+    expect variables_given("tell") == [[], []]
+  })
+}
+
+test "no value is saved or printed, however the check ends" with scenarios {
+  script = each(passes, rejects, crashes, hangs, Script { runnable: false })
+  teams = [team_with("a", [("DB_URL", "db://a:hunter2"), ("PATH", "/hunter2")])]
+  with_registry(Registry { reruns: 1, teams, notify: ["tell"] }, () => {
+    Exec.register("a", passes)
+    Exec.register_once("a", script)
+    Exec.register("tell", crashes)
+    run = run_command(arguments)
+    expect saved_report().teams.size == 1 and not (run.stdout + run.stderr).contains("hunter2")
+    expect not files_in("out").any(((_, bytes)) => bytes.contains("hunter2"))
+  })
+}
+
+test "a bad env starts no check, even if its team is optional" with scenarios {
+  (good, bad) = each(("MAX_NULLS", "MAX=NULLS"), (`"hunter2"`, each("0", `"hunter2\u0000"`)))
+  teams = [team("a"), Team { ..team_with("b", [("MAX_NULLS", "hunter2")]), required: false }]
+  with_teams(teams, () => {
+    registered = read_file("teams.json") else panic("the scene has a registry")
+    write_file("teams.json", registered.replace(good, bad))
+    run = run_command(arguments)
+    expect run.exit_code == 2 and run.stdout == "" and starts("a") + starts("b") == 0
+    expect run.stderr.contains("env") and not run.stderr.contains("hunter2")
   })
 }

@@ -1,10 +1,12 @@
 // How the registry's commands are started and stopped, and what their ends mean.
 import exec
 import logging
+import system
 import unix
 import ./orphans { Orphans }
 import ./registry { CommandLine }
 import ./shortages
+import ./variables { Variables }
 import ./verdicts { Attempt, Ending, Group }
 
 // How long a group has to clean up, between SIGTERM and SIGKILL.
@@ -30,7 +32,12 @@ spec fn is_about_program(error_number: Int) -> Bool {
 }
 
 // Fails if the runner is short of something that a start takes.
-pub fn start_check(command: CommandLine, batch: Str, orphans: Orphans) -> exec.StartResult {
+pub fn start_check(
+  command: CommandLine,
+  env: Variables,
+  batch: Str,
+  orphans: Orphans,
+) -> exec.StartResult {
   claim before exec.start(_, options) { options.group is :tree(wait) and wait == 2s }
 
   // A start that failed is only left to count as a crash if nothing had run out. Where the reason
@@ -62,6 +69,9 @@ pub fn start_check(command: CommandLine, batch: Str, orphans: Orphans) -> exec.S
     // might then be impossible to kill.
     inherits: false,
     overrides: exec.any_environment(),
+
+    // These win over the operator's, and a PATH among them is where the program is looked up.
+    settings: env.map((name, value) => exec.any_env(system.any_setting(name), value)),
   }
 
   FileInfo.forget_causes()

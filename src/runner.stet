@@ -204,8 +204,10 @@ fn Runner.start_attempt(edit self, index: Int) {
 
   // One check is started. It's this team's, and its events will carry this team's index.
   claim exec.start.calls.size <= 1
-  claim before processes.start_check(command, batch, _) {
-    command == (old @runs)[index].team.command and batch == old @batch
+  claim before processes.start_check(command, env, batch, _) {
+    command == (old @runs)[index].team.command
+      and env == (old @runs)[index].team.env
+      and batch == old @batch
   }
 
   claim before Children<Int>.add(_, key, _, limit, stop) {
@@ -221,7 +223,7 @@ fn Runner.start_attempt(edit self, index: Int) {
   TeamRun { team, attempts, .. } = @runs[index]
   output = Output(@results.create_output(team.name, attempts.size + 1), @max_output_bytes)
   started = Clock.monotonic()
-  child = processes.start_check(team.command, @batch, @orphans)
+  child = processes.start_check(team.command, team.env, @batch, @orphans)
   @due_to_start.pop_front()
   @running[index] = Running { output, started }
   stop = exec.StopOptions { grace: processes.grace, read_after: processes.outsider_wait }
