@@ -9,6 +9,9 @@ pub data TeamRun {
   attempts: List<Attempt> = [],
   carried_from: Text? = none,  // The folder of the run being resumed, if the attempts are from it.
   earlier_verdict: Verdict? = none,  // The team's verdict in that run, even if it isn't carried.
+
+  // This is saved in place of `team.env`, which is empty in a run that was read back.
+  env_hash: Text? = none,
 }
 
 pub type Decision = release | hold

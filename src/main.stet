@@ -16,6 +16,7 @@ import ./registry { Registry }
 import ./report { Report }
 import ./results { Results }
 import ./runner
+import ./variables
 import ./verdicts { always_answered, ever_passed }
 
 // Runs every consumer team's check against a candidate batch.
@@ -107,7 +108,11 @@ fn judge_batch(
   }
 
   runs = runner.run_checks(
-    planned, registered.reruns, registered.max_output_bytes, batch.location, results,
+    with_env_hashes(planned),
+    registered.reruns,
+    registered.max_output_bytes,
+    batch.location,
+    results,
   )
   report = Report(batch, runs)
   results.save_verdict(report.to_json())
@@ -115,6 +120,18 @@ fn judge_batch(
   log_queue.flush()  // The summary comes last, if both streams go to one place.
   io.write_stdout(report.summary())
   if report.decision is :release { exit_release } else { exit_hold }
+}
+
+fn with_env_hashes(planned: [TeamRun]) -> List<TeamRun> {
+  var hashed = List<TeamRun>()
+  for run in planned {
+    hashed.push(TeamRun { ..run, env_hash: variables.hash(run.team.env) })
+
+    // A hash takes some milliseconds, and a signal is only noticed in a wait.
+    if not run.team.env.is_empty() and not tasks.yield_now() { fail runner.Interrupted {} }
+  }
+
+  hashed
 }
 
 fn judge_until_signal(

@@ -900,3 +900,16 @@ test "a bad env starts no check, even if its team is optional" with scenarios {
     expect run.stderr.contains("env") and not run.stderr.contains("hunter2")
   })
 }
+
+test "the verdict has a hash of each team's own variables, if it has any" with scenarios {
+  teams = [team_with("a", [("N", "1")]), team("b"), team_with("c", [("N", "2")])]
+  with_teams(teams, () => {
+    for listed in teams { Exec.register(listed.name, passes) }
+    expect run_command(arguments).exit_code == 0
+    for index, listed in saved_report().teams {
+      for at, other in teams {
+        expect variables.matches(other.env, listed.env_hash) == (at == index)
+      }
+    }
+  })
+}

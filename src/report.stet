@@ -26,6 +26,7 @@ pub data TeamReport {
   name: TeamName,
   owners: Owners,
   command: CommandLine,
+  env_hash: Text?,
   timeout_seconds: TimeLimit,
   required: Bool,
   verdict: Verdict,
@@ -65,6 +66,7 @@ pub fn Report.new(batch: Batch, runs: [TeamRun]) -> Report {
     listed.name == run.team.name
       and listed.owners == run.team.owners
       and listed.command == run.team.command
+      and listed.env_hash == run.env_hash
       and listed.timeout_seconds == run.team.timeout_seconds
       and listed.required == run.team.required
       and listed.verdict == run.verdict()
@@ -95,11 +97,12 @@ pub fn Report.new(batch: Batch, runs: [TeamRun]) -> Report {
 }
 
 fn team_report(run: TeamRun) -> TeamReport {
-  TeamRun { team, attempts, carried_from, earlier_verdict } = run
+  TeamRun { team, attempts, carried_from, earlier_verdict, env_hash } = run
   TeamReport {
     name: team.name,
     owners: team.owners,
     command: team.command,
+    env_hash,
     timeout_seconds: team.timeout_seconds,
     required: team.required,
     verdict: run.verdict(),

@@ -34,6 +34,7 @@ test "the saved verdict has each attempt, and names its output" {
           "command": [
             "check"
           ],
+          "env_hash": null,
           "timeout_seconds": 60,
           "required": true,
           "verdict": "timed_out",

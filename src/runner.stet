@@ -57,6 +57,7 @@ pub spec fn follows_plan(runs: [TeamRun], planned: [TeamRun]) -> Bool {
     runs[index].team == planned[index].team
       and runs[index].carried_from == planned[index].carried_from
       and runs[index].earlier_verdict == planned[index].earlier_verdict
+      and runs[index].env_hash == planned[index].env_hash
       and if planned[index].is_carried() { runs[index].attempts == planned[index].attempts }
   }
 }

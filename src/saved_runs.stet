@@ -60,6 +60,7 @@ fn run_of(listed: TeamReport) -> TeamRun {
     team: Team { name, owners, command, timeout_seconds, required },
     carried_from: listed.carried_from,
     earlier_verdict: listed.earlier_verdict,
+    env_hash: listed.env_hash,
   }
 
   for saved in listed.attempts {

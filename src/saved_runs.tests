@@ -23,10 +23,11 @@ test "whatever was saved is read back, unless it doesn't identify its batch" (
   reruns: List<Attempt>,
   carried_from: Text?,
   earlier_verdict: Verdict?,
+  env_hash: Text?,
 ) {
   team = Team { name: "ads", owners: ["ann"], command, timeout_seconds, required }
   runs: List<TeamRun> = [
-    TeamRun { team, attempts: [first] + reruns, carried_from, earlier_verdict },
+    TeamRun { team, attempts: [first] + reruns, carried_from, earlier_verdict, env_hash },
     run_with("bi", [0]),
   ]
   source = Report(given, runs).to_json()
@@ -44,6 +45,11 @@ test "a verdict from before runs could be resumed doesn't identify its batch" {
         \{"outcome": "passed", "reason": "exited with 0", "group": "exited", "seconds": 1,
          "output": "ads.1.log", "bytes_left_out": 0}]}]}
     """) fails Unusable.unidentified
+}
+
+test "a verdict from before teams had variables is read as having none" {
+  source = held_run().replace(`"env_hash": null,`, "")
+  expect not source.contains("env") and parse(source) == parse(held_run())
 }
 
 test "a file that's cut short, or has a wrong field, is damaged" {
