@@ -732,7 +732,7 @@ test "results can't go inside the earlier ones" with scenarios {
 }
 
 // A team as it's registered for one run, and what its check would then do.
-data Listing { has_flag: Bool, has_longer_limit: Bool, plan: Plan }
+data Listing { has_flag: Bool, has_longer_limit: Bool, variable: Bool?, plan: Plan }
 type Day = [Listing?; 3] where it.any(listing => listing is not none)
 data Known { listing: Listing, outcomes: List<Text>, day: Int }
 
@@ -749,10 +749,12 @@ test "a chain of resumes matches a simple model" (days: [Day; 3], reruns: [Rerun
         limit = if listing.has_longer_limit { 2m } else { 1m }
         teams.push(team(name, listing.plan.required, limit))
         if listing.has_flag { teams[teams.size - 1].command.push("--strict") }
+        if listing.variable is some(value) { teams[teams.size - 1].env["STRICT"] = "{value}" }
 
         if earlier.get(name) is some(known)
             and known.listing.has_flag == listing.has_flag
             and known.listing.has_longer_limit == listing.has_longer_limit
+            and known.listing.variable == listing.variable
             and (expected_verdict(known.outcomes) is "passed" | "flaky"
               or not listing.plan.required) {
           today[name] = Known { ..known, listing }
@@ -911,5 +913,40 @@ test "the verdict has a hash of each team's own variables, if it has any" with s
         expect variables.matches(other.env, listed.env_hash) == (at == index)
       }
     }
+  })
+}
+
+test "a resume reruns a team whose variables were added, changed or removed" with scenarios {
+  (url, limit): ((Name, Value), (Name, Value)) = (("DB_URL", "hunter2"), ("MAX_NULLS", "5"))
+  earlier = [team("a"), team_with("b", [url]), team_with("c", [url]), team_with("d", [url, limit])]
+  with_teams(earlier, () => {
+    write_file("batch", "id")
+    for name in ["a", "b", "c", "d"] { Exec.register(name, passes) }
+    expect run_into("first").exit_code == 0
+
+    teams = [
+      team_with("a", [url]),
+      team_with("b", [("DB_URL", "hunter3")]),
+      team("c"),
+      team_with("d", [limit, url]),
+    ]
+    register(Registry { reruns: 0, teams })
+    second = run_into("second", "--resume first")
+    expect second.stdout == """
+      a  required  passed  (passed)
+      b  required  passed  (passed)
+      c  required  passed  (passed)
+      d  required  passed  (passed) carried
+      release
+
+      """
+    expect variables_given("b") == [["DB_URL=hunter2"], ["DB_URL=hunter3"]]
+    expect not second.stderr.contains("hunter")
+    expect not files_in("second").any(((_, bytes)) => bytes.contains("hunter"))
+
+    // A carried team's variables are still known to the next resume.
+    expect run_into("third", "--resume second").stdout.count("carried") == 4
+    register(Registry { reruns: 0, teams: [team("d")] })
+    expect run_into("fourth", "--resume third").stdout == "d  required  passed  (passed)\nrelease\n"
   })
 }

@@ -3,6 +3,7 @@ import ./batches { Batch, Difference }
 import ./gate { TeamRun }
 import ./registry { Team }
 import ./saved_runs { SavedRun }
+import ./variables
 import ./verdicts { always_answered, ever_passed }
 
 pub type Refusal = other_batch(Difference) | still_running(team: Text)
@@ -21,6 +22,7 @@ pub spec fn earns_carrying(team: Team, before: TeamRun) -> Bool {
   before.team.name == team.name
     and before.team.command == team.command
     and before.team.timeout_seconds == team.timeout_seconds
+    and variables.matches(team.env, before.env_hash)
     and (before.verdict() is :passed | :flaky or not team.required)
 }
 
@@ -82,8 +84,9 @@ fn plan_team(team: Team, before: TeamRun, folder: Str) -> TeamRun {
   }
 
   earlier_verdict = before.verdict()
-  is_same_check =
-    team.command == before.team.command and team.timeout_seconds == before.team.timeout_seconds
+  is_same_check = team.command == before.team.command
+    and team.timeout_seconds == before.team.timeout_seconds
+    and variables.matches(team.env, before.env_hash)
   if is_same_check and (earlier_verdict.accepts_batch or not team.required) {
     return TeamRun { team, attempts: before.attempts, carried_from: folder, earlier_verdict }
   }

@@ -1,3 +1,4 @@
+import ./variables { Variables }
 import ./verdicts { Attempt, Ending, Group }
 
 const batch = Batch { location: "batch", digest: "file:00" }
@@ -39,6 +40,14 @@ test "a team whose command or time limit has changed runs again, even if it's op
   expect plan_one(team, ran(ads, [:exited(0)])) == TeamRun { team, earlier_verdict: :passed }
 }
 
+test "a team is only carried with the same variables, even if it's optional" {
+  envs: List<Variables> = [Map(), Map.of_pairs([("N", "0")]), Map.of_pairs([("N", "5")])]
+  (earlier, today) = (each(0..3), each(0..3))
+  before = TeamRun { ..ran(ads, [:exited(0)]), env_hash: variables.hash(envs[earlier]) }
+  team = Team { ..ads, env: envs[today], required: each(true, false) }
+  expect plan_one(team, before).is_carried() == (today == earlier)
+}
+
 test "teams are matched by name, and listed as they are today" {
   [a, b, c] = ["a", "b", "c"].map(name => Team { ..ads, name }) else panic("there are three")
   earlier = SavedRun { batch, runs: [ran(a, [:exited(0)]), ran(b, [:exited(2)], :still_running)] }
@@ -54,6 +63,9 @@ test "a group that's still running only stops a resume if its team would run" {
   expect plan_one(Team { ..ads, required: false }, hung).is_carried()
   expect plan_one(ads, hung) fails Refusal.still_running("ads")
   expect plan_one(Team { ..ads, command: ["other"] }, passed) fails Refusal.still_running("ads")
+
+  with_variable = Team { ..ads, env: Map.of_pairs([("N", "0")]) }
+  expect plan_one(with_variable, passed) fails Refusal.still_running("ads")
 }
 
 test "another batch is refused, with what differs" {

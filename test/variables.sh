@@ -17,12 +17,12 @@ expect_exit() {
   (IFS=,; printf '{%s, "teams": [%s]}' "$fields" "$*") > teams.json
   rm -rf results
   code=0
-  "$PROGRAM" --registry teams.json --out results batch.csv > out 2> err || code=$?
+  "$PROGRAM" --registry teams.json --out results ${resume:+--resume "$resume"} batch.csv > out 2> err || code=$?
   [ "$code" = "$expected_code" ]
 }
 
 printf 'id,amount\n1,\n2,20\n3,\n' > batch.csv
-unset MAX_NULLS DB_URL
+unset MAX_NULLS DB_URL resume
 
 step='teams that share a script each get their own value'
 cat > nulls.sh <<'END'
@@ -102,5 +102,21 @@ many  required  passed   (passed)
 hold: blocked by huge
 END
 [ -z "$(grep -r hunter2 results err)" ]
+
+step="a pass isn't carried to a stricter value, though another team's is"
+expect_exit 0 '"reruns": 0' \
+  "$(team changed '"sh", "nulls.sh"' '"env": {"MAX_NULLS": "2"}')" \
+  "$(team same '"sh", "nulls.sh"' '"env": {"MAX_NULLS": "2", "DB_URL": "hunter2"}')"
+mv results first
+resume=first
+expect_exit 1 '"reruns": 0' \
+  "$(team changed '"sh", "nulls.sh"' '"env": {"MAX_NULLS": "1"}')" \
+  "$(team same '"sh", "nulls.sh"' '"env": {"DB_URL": "hunter2", "MAX_NULLS": "2"}')"
+cmp - out <<'END'
+changed  required  rejected  (rejected)
+same     required  passed    (passed) carried
+hold: blocked by changed
+END
+[ -z "$(grep -r hunter2 first results err)" ]
 
 trap - EXIT
