@@ -93,6 +93,11 @@ fn judge_batch(
     earlier is none or EarlierResults.carry_over returned _
   }
 
+  // No team is run or carried without the hash that the next resume will compare.
+  claim before runner.run_checks(given, _, _, _, _) {
+    any with_env_hashes(_) returned made { made == given }
+  }
+
   // What's saved is the report of this run.
   claim before Results.save_verdict(_, saved) {
     any runner.run_checks(_, _, _, _, _) returned runs { saved == Report(batch, runs).to_json() }
@@ -107,13 +112,22 @@ fn judge_batch(
     registered.teams.map(team => TeamRun { team })
   }
 
+  hashed = with_env_hashes(planned)
+  prove hashed.size == registered.teams.size
+  prove every index, run in hashed { run.team == registered.teams[index] }
+  prove every run in hashed {
+    if run.is_carried() {
+      earlier is some(resumed) and plans.is_planned_from(run, resumed.saved.runs)
+    }
+  }
+
   runs = runner.run_checks(
-    with_env_hashes(planned),
-    registered.reruns,
-    registered.max_output_bytes,
-    batch.location,
-    results,
+    hashed, registered.reruns, registered.max_output_bytes, batch.location, results,
   )
+  prove every index, run in runs {
+    if run.is_carried() { run == hashed[index] }
+  }
+
   report = Report(batch, runs)
   results.save_verdict(report.to_json())
   notices.report_flaky_checks(report, registered.notify, results.path)
@@ -123,6 +137,18 @@ fn judge_batch(
 }
 
 fn with_env_hashes(planned: [TeamRun]) -> List<TeamRun> {
+  // Each team gets the hash of its own variables, and nothing else changes.
+  claim if succeeds {
+    result.size == planned.size
+      and every index, run in result { run == TeamRun { ..planned[index], env_hash: run.env_hash } }
+  }
+
+  claim if succeeds {
+    every run in result {
+      any variables.hash(given) returned made { given == run.team.env and made == run.env_hash }
+    }
+  }
+
   var hashed = List<TeamRun>()
   for run in planned {
     hashed.push(TeamRun { ..run, env_hash: variables.hash(run.team.env) })

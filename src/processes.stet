@@ -40,6 +40,17 @@ pub fn start_check(
 ) -> exec.StartResult {
   claim before exec.start(_, options) { options.group is :tree(wait) and wait == 2s }
 
+  // The check is given each of these variables as it is, and no others are added.
+  claim before exec.start(_, options) {
+    entries = env.entry_list()
+    options.env.size == 0
+      and options.settings.size == entries.size
+      and every index, entry in entries {
+        added = options.settings[index]
+        added.name == entry.key and added.value == entry.value and not added.unsets_
+      }
+  }
+
   // A start that failed is only left to count as a crash if nothing had run out. Where the reason
   // could mean either, the system has said that it's the program, or else the check was seen to
   // have run.
@@ -90,6 +101,11 @@ pub fn start_check(
 
 // Unlike a check, a notifier may gain privileges and leave a process behind, as sendmail does.
 pub fn run_notifier(command: CommandLine, arguments: [Text], timeout: Duration) -> Attempt {
+  // It's given no team's variables.
+  claim before exec.run(_, options, _, _, _, _) {
+    options.env.size == 0 and options.settings.size == 0
+  }
+
   options = exec.Start { output: :discard, error: :inherit, group: :tree_until_exit }
   started = Clock.monotonic()
   run = exec.run(with_arguments(command, arguments), options, timeout) catch e { e.result }

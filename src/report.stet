@@ -4,8 +4,9 @@ import time
 import unicode
 import ./batches { Batch, BatchId }
 import ./gate { Decision, TeamRun }
-import ./registry { CommandLine, Owners, TeamName, TimeLimit }
+import ./registry { CommandLine, Owners, Team, TeamName, TimeLimit }
 import ./results { output_name }
+import ./variables { Variables }
 import ./verdicts { Group, Outcome, Verdict }
 
 pub data Report {
@@ -118,6 +119,11 @@ fn team_report(run: TeamRun) -> TeamReport {
       bytes_left_out: attempts[index].bytes_left_out,
     }),
   }
+}
+
+// A team's entry is the same whatever its variables are, apart from their hash.
+claim every run: TeamRun, env: Variables {
+  team_report(TeamRun { ..run, team: Team { ..run.team, env } }) == team_report(run)
 }
 
 pub fn Report.to_json(self) -> Text { "{json.pretty(json.encode(self))}\n" }

@@ -54,7 +54,7 @@ spec fn is_owed_attempt(run: TeamRun, reruns: Int) -> Bool {
 // Whether nothing has changed but the attempts of teams that aren't carried.
 pub spec fn follows_plan(runs: [TeamRun], planned: [TeamRun]) -> Bool {
   runs.size == planned.size and every index in 0..runs.size {
-    runs[index].team == planned[index].team
+    identical(runs[index].team, planned[index].team)
       and runs[index].carried_from == planned[index].carried_from
       and runs[index].earlier_verdict == planned[index].earlier_verdict
       and runs[index].env_hash == planned[index].env_hash
