@@ -72,7 +72,8 @@
   input. It can't gain privileges, as with sudo, since the runner might then be unable to kill it.
 - A team's `env` is added to those variables, and may have any well-formed name, even `STET_…`.
 - In a team's `PATH`, a relative folder starts from the working folder. An empty `PATH` has none.
-- A check whose variables are too large for the system to pass has crashed.
+- A check whose variables are too large for the system to pass has crashed. If they're too large
+  even to hand to its tracker, as 100 MB is, the start counts as a shortage.
 - An `env` of `null` is refused. The message about a bad variable gives its place and not its name,
   since a malformed name may have a value in it.
 - A check's standard output and error go to one file, and count together against its limit.
