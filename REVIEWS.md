@@ -45,3 +45,80 @@ hurt a user. The worst come first.
 9. **Unlikely input can stop or delay everyone.** An optional team's 70 MB value ended the run with
    exit code 3, as a shortage. A batch of 17 folders and no files, in which each has two links to the
    next, took 27 seconds to read.
+
+## 2027-01-07, at f9bf65e: three bugs
+
+This looked where the review above didn't. All of it was tried on the built program, as root.
+
+- **Starts.** Programs that are slow to open, and 24 odd commands, most of which can't run. What a
+  check inherits. Every Unicode character, in a variable and in an argument. The runner's own file
+  replaced, and its working folder and `--out` renamed, during a run.
+- **Ends.** The 2 seconds after SIGTERM, behind shells, pipes, `timeout` and `setsid`. Leftovers that
+  keep forking, have lost their main thread or are 300 deep. SIGKILL to the runner and to its group.
+  A `notify` that really hangs.
+- **Files and resumes.** 57 odd names for the batch, its files and `--out`. 21 odd registry fields,
+  and fractional time limits through a resume. 240 random outputs, cut and carried, against a model.
+  Full 1 MB pipes, a limit on file size, and the log and the summary in one file.
+
+### Bugs
+
+1. **One team's slow program stalls every other team, and can hold a good batch.** Register these in
+   order, with `"reruns": 0`:
+
+   | Team | Required | Limit | Command |
+   |-|-|-|-|
+   | quick | yes | 5 | `["sh", "-c", "sleep 0.1"]` |
+   | hung | no | 1 | a loop that writes the time to a file |
+   | slow | no | 60 | `["./slow"]`, an executable file that has only `#!/bin/sh` |
+   | late | yes | 5 | a command that writes the time to a file |
+
+   Then make `slow` take 8 seconds to open, as it might on a network mount. I had no such mount, so I
+   held a lease on the file, as a file server does, and started the runner 0.3 seconds later:
+
+   ```sh
+   python3 -c 'import fcntl, signal, time
+   signal.signal(signal.SIGIO, signal.SIG_IGN)
+   f = open("slow"); fcntl.fcntl(f, fcntl.F_SETLEASE, fcntl.F_WRLCK); time.sleep(8)' &
+   ```
+
+   - **Right:** `quick` passes, `hung` is killed after 1 second, `late` starts at once, and the batch
+     is released. SPEC.md starts every check at once with its own limit, as does rule 6 in NOTES.md,
+     which also says that only a required team can block the release. All of that does happen if
+     the command is `["sh", "slow"]`, with the same lease.
+   - **Seen, in 3 runs of 3:** `quick` was `timed_out`, the last line was `hold: blocked by quick`,
+     and the exit code was 1. `hung` ran for 7.7 seconds, and `late` only started then. NOTES.md lets
+     an exit that's seen late count as a timeout, but here it was only another team that held the
+     runner up.
+   - With a 40-second lease and a limit of 2 for `slow`, the run ended after 33 seconds with exit
+     code 3 and no verdict, "for lack of memory or processes". NOTES.md allows that for a tracker that
+     doesn't answer, but here it's an optional team's check that hung, and it wasn't killed at its
+     limit.
+2. **The log leaves out some of a flaky check's owners, if it has many.** Give a flaky team the 40
+   owners `firstname.lastname1@example.com` to `firstname.lastname40@example.com`.
+   - **Right:** all 40 are logged. NOTES.md says that they're named in the verdict and the log.
+   - **Seen:** the line ends with `firstname.lastname30@ex..."`. verdict.json has all 40.
+3. **128 private-use characters are changed in a variable's value.** Few users could meet this. Give
+   a team `"env": {"V": "\udbff\ude80"}`, which is U+10FE80, and the command
+   `["sh", "-c", "printf %s \"$V\" | od -An -tx1"]`.
+   - **Right:** `f4 8f ba 80`. The ticket and README.md say that a value is passed exactly as written.
+   - **Seen:** the one byte `80`. It's the same up to U+10FEFF, and in a command's arguments. Every
+     other character arrived unchanged.
+
+### For the owner to decide
+
+Each of these was seen, and could hurt a user, but the documents allow it. The worst come first.
+
+1. **Two more ways to release a bad batch unread.** In both, the check reads its own empty input and
+   passes.
+   - `["awk", "/BAD/ {exit 1}"]` takes the batch `dt=2027-01-07.csv` for an assignment. Given
+     `./dt=2027-01-07.csv`, it rejects. Should such a name get `./`, as one with a leading `-` does?
+   - `["sh", "-c", "! grep -q BAD \"$@\""]` gets the batch as `$0`. README.md doesn't warn of that.
+2. **A repeated `--registry` drops the first one's teams.** With `--registry strict.json --registry
+   lax.json`, the strict team never ran, and the exit code was 0, with no warning.
+3. **A resume can hide a flaky check.** One that rejected three times, and then passed in a resume on
+   the same batch, was `passed`. Its owners weren't told, and only `earlier_verdict` shows it.
+4. **An `--out` inside the batch's folder changes what the checks read.** One team printed "no BAD
+   rows", and another's `! grep -rq BAD "$1"` then rejected a good batch. Should that be refused?
+5. **`still_running` refuses a resume for good.** It was still refused after the survivor had exited.
+6. **A team's name may begin with `-`, and `notify` gets it as it is.** With a team named `--help`
+   and `["logger"]`, the notice counted as sent.
