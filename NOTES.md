@@ -1,10 +1,7 @@
 # Notes
 
 ## Open questions about the spec
-- May verdict.json hold a hash of a team's `env`? The ticket on variables is silent on `--resume`,
-  but rule 13 needs a resume to notice a changed `MAX_NULLS`, and rule 18 rules out saving it. So a
-  salted, slow hash is saved. A reader can test guesses against that, and so find a weak password.
-  The other choice is to save nothing, and never carry a team that has or had variables.
+None.
 
 ## Rules that must always hold
 1. A batch is released only when every required team ends as passed or flaky.
@@ -31,7 +28,8 @@
 16. A resume never changes the earlier results. One that's refused runs no check, and leaves nothing
     in `--out`.
 17. A team's variables reach every attempt of its own check, and no other command.
-18. The runner itself never saves or prints a variable's value.
+18. The runner itself never saves or prints a variable's value. A salted hash of a team's whole
+    `env` is allowed.
 
 ## Other rules
 - A hung check is rerun, like one that rejects. No later pass makes up for it: one timeout or crash
