@@ -127,6 +127,14 @@ test "a stream of the runner's, which no check can read, is refused as a batch" 
   })
 }
 
+test "a misspelled batch is refused, though its check would pass it" with scenarios {
+  with_teams([team("ads")], () => {
+    Exec.register("ads", passes)
+    write_file("batch.csv", "id,state\n1,BAD\n")
+    expect_refusal("--out out bacth.csv", "can't find bacth.csv")
+  })
+}
+
 test "a name that's too long for a file is refused before any check starts" with scenarios {
   with_teams([team("ads"), team("other", required: false)], () => {
     for name in ["ads", "other"] { Exec.register(name, passes) }
