@@ -216,6 +216,13 @@ fn main() -> u8 {
   // No check is given a location that it could take for an option.
   claim before judge_batch(_, batch, _, _) { not batch.location.starts_with("-") }
 
+  // Unless it's a URL, a batch is only judged once it was seen to be a file or a folder.
+  claim before judge_until_signal(_, batch, path, _, _) {
+    batch.location.contains(":/") or any io.stat(looked_up) returned found {
+      looked_up == path and found is some(stat) and stat.kind is :file | :folder
+    }
+  }
+
   options = cli.read<Options>("consumer-gate", prints_help: false) catch e {
     return report_usage(e)
   }
