@@ -1,6 +1,7 @@
 // Where a batch is: the path or URL that each check gets as its last argument.
 import cli
 import io
+import system { FsError }
 
 // An empty one is most likely a shell variable that wasn't set. Given a stream's name, a check
 // would read its own stream instead, even if the runner's comes from a file.
@@ -16,12 +17,31 @@ fn names_stream(location: Str) -> Bool {
     or location.starts_with("/proc/thread-self/fd/")
 }
 
-// Checks that share a pipe or a device each get a part of it, or nothing, and might pass that. Only
-// they can judge a location that can't be looked up, such as a URL.
-pub fn is_special_file(path: Path) -> Bool {
-  found = io.stat(path) catch _ { return false }
-  found is some(stat) and stat.kind is not :file | :folder
+pub fn is_url(location: Str) -> Bool { location.contains(":/") }
+
+pub type Unusable = not_found(location: Text, reason: FsError) | special_file(location: Text)
+
+pub Unusable is Shown {
+  fn text(self) -> LogLine {
+    match self {
+      :not_found(location, reason) => "can't find {system.unquoted_line(location)}: {reason}"
+      :special_file(location) => "{location} isn't a file or a folder"
+    }
+  }
 }
+
+// A check might pass a batch that's missing. Checks that share a pipe or a device each get a part
+// of it, or nothing, and might pass that too. Only they can judge a URL.
+pub fn look_up(location: Str, path: Path) {
+  found = find(path) catch e {
+    if is_url(location) { return }
+    fail Unusable.not_found(location, e.reason)
+  }
+
+  if found.kind is not :file | :folder { fail Unusable.special_file(location) }
+}
+
+fn find(path: Path) -> io.Stat { io.stat(path) else fail io.error(path, :missing) }
 
 // No URL begins with a dash, so a location that does is a file in the working folder.
 pub fn as_operand(location: Str) -> Text {

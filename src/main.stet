@@ -231,15 +231,12 @@ fn main() -> u8 {
     return io.report(exit_not_started, "consumer-gate: can't use the registry: {e}")
   }
 
+  batch = Batch { location: locations.as_operand(options.batch.text()), id: options.batch_id }
   path: Path = "{options.batch.setting()}"
-  if locations.is_special_file(path) {
-    return io.report(
-      exit_not_started,
-      "consumer-gate: can't use the batch: {options.batch.text()} isn't a file or a folder",
-    )
+  locations.look_up(batch.location, path) catch e {
+    return io.report(exit_not_started, "consumer-gate: can't use the batch: {e}")
   }
 
-  batch = Batch { location: locations.as_operand(options.batch.text()), id: options.batch_id }
   earlier = options.resume.map(
     given => EarlierResults.open(given, registered.teams, batch, options.out.path())
   ) catch e {

@@ -1,6 +1,7 @@
 // These tests run the real main on a simulated machine, where each check plays a script. A team's
 // check is the program with the team's name.
 import exec { Script, ScriptStep }
+import file_details
 import json
 import sim
 import system { FsError }
@@ -111,6 +112,7 @@ test "a check is given the batch that was named, and never as an option" with sc
   location = start + each("h", "help", "version=2", "-7", "dev/stdin")
   with_teams([team("ads")], () => {
     Exec.register("ads", passes)
+    if not location.contains(":/") { write_file(location.trim_prefix("./"), "id") }
     expect run_command("--registry teams.json --out out -- {location}").exit_code == 0
     given = saved_report().batch
     expect Exec.calls.has(["ads", given]) and not given.starts_with("-")
@@ -131,7 +133,13 @@ test "a misspelled batch is refused, though its check would pass it" with scenar
   with_teams([team("ads")], () => {
     Exec.register("ads", passes)
     write_file("batch.csv", "id,state\n1,BAD\n")
-    expect_refusal("--out out bacth.csv", "can't find bacth.csv")
+    id = each("", "--batch-id v1")
+    for path in ["bacth.csv", "batch.csv/below", "s3:lake", "/lake/orders"] {
+      expect_refusal("--out out {id} {path}", "can't find {path}")
+    }
+
+    // The run's own folder is no stand-in for it.
+    expect_refusal("--out out {id} out", "can't find out")
   })
 }
 
@@ -688,9 +696,10 @@ test "a verdict that's missing, damaged or wrong is refused" with scenarios {
 test "a run whose batch wasn't identified can't be resumed" with scenarios {
   with_teams([team("a")], () => {
     Exec.register("a", passes)
-    expect run_into("first").exit_code == 0
-    expect_refusal(resumes_first, "doesn't identify its batch")
-    expect_refusal("--batch-id v1 {resumes_first}", "doesn't identify its batch")
+    expect run_command("--registry teams.json --out first s3://lake/orders").exit_code == 0
+    for id in ["", "--batch-id v1"] {
+      expect_refusal("--out out --resume first {id} s3://lake/orders", "doesn't identify its batch")
+    }
   })
 }
 
@@ -701,8 +710,10 @@ test "another location, id or contents is refused, and the folder can be used ag
     expect_refusal("--batch-id v1 {resumes_first}", "isn't the same batch: the id")
     write_file("batch/.more", "")
     expect_refusal(resumes_first, "isn't the same batch: the contents")
-    main_host().run_function(() => io.remove_tree("batch"))
+    main_host().run_function(() => file_details.make_symlink("nowhere", "batch/link"))
     expect_refusal(resumes_first, "isn't the same batch: the contents")
+    main_host().run_function(() => io.remove_tree("batch"))
+    expect_refusal(resumes_first, "can't find batch")
     write_file("batch/part/orders.csv", "id,amount\n1,20\n")
     expect run_into("out", "--resume first").exit_code == 0
   })

@@ -24,6 +24,12 @@ expect_refused() {
   [ ! -e results ]
 }
 
+expect_not_found() {
+  expect_exit 2
+  grep -F "can't find" err | grep -qF -- "$location"
+  [ ! -e results ]
+}
+
 expect_checked() {
   expect_exit 0
   [ "$(cat results/ads.1.log)" = "$location" ]
@@ -52,12 +58,23 @@ done
 
 for location in -pipe /proc/thread-self/fd/0; do expect_refused; done
 
-# The last ones can't be looked up.
-for target in file folder . / missing loop file/below s3://lake/orders; do
-  by_every_route expect_checked "$target"
+for target in file folder . /; do by_every_route expect_checked "$target"; done
+
+ln -s ../file folder/outside
+for location in folder/ folder/./outside folder/./../file linked_folder/../file; do
+  expect_checked
 done
 
-location="https://example.com/$(printf %05000d 0)"
-expect_checked
+for target in missing loop file/below file/ missing/../file 'say "no"' s3:lake; do
+  by_every_route expect_not_found "$target"
+done
+
+# A link to a URL is a path that leads nowhere.
+ln -s s3://lake/orders remote
+for location in remote "$(printf %05000d 0)"; do expect_not_found; done
+
+for location in s3://lake/orders dbfs:/mnt/orders "https://example.com/$(printf %05000d 0)"; do
+  expect_checked
+done
 
 trap - EXIT

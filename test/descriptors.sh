@@ -2,6 +2,7 @@
 # Runs the built program with too few file descriptors for its checks.
 set -eu
 trap 'echo "failed in: $step"; cat out err' EXIT
+touch batch
 
 # register COUNT COMMAND: that many optional teams, which share the command.
 register() {

@@ -1,6 +1,7 @@
 #!/bin/sh
 # Runs the built program with many teams, and with a check that prints a lot.
 set -eu
+touch batch
 
 # Each check waits until all of them have started, so they can only pass if they run at once.
 teams=300

@@ -2,6 +2,7 @@
 # Runs the built program on checks that print more than is kept.
 set -eu
 trap 'echo "failed in: $step"; cat out err' EXIT
+touch batch.csv
 
 # team NAME TIME_LIMIT SCRIPT
 team() {

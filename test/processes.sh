@@ -2,6 +2,7 @@
 # Runs the built program on real processes that hang, escape their group or outlive their check.
 set -eu
 trap 'echo "failed in: $step"; cat out err' EXIT
+touch batch
 
 # Registers one team, whose check is the script on standard input, with this time limit.
 register() {

@@ -18,6 +18,7 @@ cat > teams.json <<'END'
 ]}
 END
 cp /bin/true check
+touch batch
 
 # expect_exit CODE STRACE_OPTION...
 expect_exit() {

@@ -62,6 +62,7 @@ class Run:
     def __init__(self, case, stream, teams, has_stdout=True, **more):
         self.folder = Path(f"{case}-{stream.__name__}")
         self.folder.mkdir()
+        (self.folder / "batch").touch()
         (self.folder / "teams.json").write_text(json.dumps({"reruns": 0, "teams": teams, **more}))
         self.reader, writer, self.resume = stream()
         command = [os.environ["PROGRAM"], "--registry", "teams.json", "--out", "out", "batch"]

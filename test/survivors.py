@@ -45,6 +45,7 @@ def is_locked(path):
 def try_case(number, is_stuck, ending, start, output):
     folder = Path(f"case-{number}")
     folder.mkdir()
+    (folder / "batch").touch()
     check = CHECK.format(start=start, output=output, ending=ending)
     team = {"name": "ads", "owners": ["ann"], "command": ["sh", "-c", check], "timeout_seconds": 6}
     (folder / "teams.json").write_text(json.dumps({"reruns": 1, "teams": [team]}))
