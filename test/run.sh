@@ -43,6 +43,13 @@ expect_text out 'rejected'
 expect_exit 1 "$PROGRAM" --registry teams.json --out option -- --help
 expect_text out 'rejected'
 
+# Nor for an assignment, which awk would make before it passed its empty input.
+sed 's|"grep", "^id,"|"awk", "/BAD/ {exit 1}"|' teams.json > awk.json
+mkdir dt=2027-01-07
+echo 1,BAD > dt=2027-01-07/part.csv
+expect_exit 1 "$PROGRAM" --registry awk.json --out partition dt=2027-01-07/part.csv
+expect_text out 'rejected'
+
 # A check has no input, so this one would find a piped batch empty, and so in order.
 sed 's/"grep", "^id,"/"sort", "-c"/' teams.json > sorted.json
 for stream in - /dev/stdin; do
