@@ -43,9 +43,21 @@ pub fn look_up(location: Str, path: Path) {
 
 fn find(path: Path) -> io.Stat { io.stat(path) else fail io.error(path, :missing) }
 
+// Whether it has a `=` with no `/` before it.
+pub spec fn looks_like_assignment(word: Str) -> Bool {
+  any at in 0..word.size {
+    word[at] == '=' and every before in 0..at { word[before] != '/' }
+  }
+}
+
 // No URL begins with a dash, so a location that does is a file in the working folder.
 pub fn as_operand(location: Str) -> Text {
   claim not result.starts_with("-")
+
+  // A URL is left alone. A path still names the same file, and can't be taken for `NAME=VALUE`.
+  claim if location.contains(":/") and not location.starts_with("-") { result == location }
+  claim result == location or (result == "./{location}" and not location.starts_with("/"))
+  claim location.contains(":/") or not looks_like_assignment(result)
 
   if location.starts_with("-") { "./{location}" } else { location }
 }

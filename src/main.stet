@@ -213,8 +213,11 @@ fn main() -> u8 {
   claim never uses Exit.quit except [cli.read]
   claim before cli.read<Options>(_, _, _, _, prints_help) { not prints_help }
 
-  // No check is given a location that it could take for an option.
+  // No check is given a location that it could take for an option, or a path for an assignment.
   claim before judge_batch(_, batch, _, _) { not batch.location.starts_with("-") }
+  claim before judge_batch(_, batch, _, _) {
+    batch.location.contains(":/") or not locations.looks_like_assignment(batch.location)
+  }
 
   // Unless it's a URL, a batch is only judged once it was seen to be a file or a folder.
   claim before judge_until_signal(_, batch, path, _, _) {
