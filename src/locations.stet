@@ -59,5 +59,6 @@ pub fn as_operand(location: Str) -> Text {
   claim result == location or (result == "./{location}" and not location.starts_with("/"))
   claim location.contains(":/") or not looks_like_assignment(result)
 
-  if location.starts_with("-") { "./{location}" } else { location }
+  is_assignment = not is_url(location) and location.cut('/').0.has('=')
+  if location.starts_with("-") or is_assignment { "./{location}" } else { location }
 }

@@ -107,16 +107,31 @@ test "a batch that's named like a request for help isn't released" with scenario
   })
 }
 
-test "a check is given the batch that was named, and never as an option" with scenarios {
+test "a check is given the batch that was named, and never as an option or an assignment"
+    with scenarios {
   start = each("", "./", "/data/", "s3://lake/", "@stage/", "-", "--")
-  location = start + each("h", "help", "version=2", "-7", "dev/stdin")
+  location = start + each("h", "help", "version=2", "-7", "dev/stdin", "dt=1/part", "lake/dt=1")
   with_teams([team("ads")], () => {
     Exec.register("ads", passes)
     if not location.contains(":/") { write_file(location.trim_prefix("./"), "id") }
     expect run_command("--registry teams.json --out out -- {location}").exit_code == 0
     given = saved_report().batch
     expect Exec.calls.has(["ads", given]) and not given.starts_with("-")
-    expect given == location or location.starts_with("-") and given == "./{location}"
+    is_misread = location.starts_with("-") or location is "version=2" | "dt=1/part"
+    expect given == if is_misread { "./{location}" } else { location }
+  })
+}
+
+test "results that have a partition's name without ./ can't be resumed" with scenarios {
+  with_teams([team("ads")], () => {
+    Exec.register("ads", passes)
+    write_file("dt=1/part.csv", "id")
+    expect run_command("--registry teams.json --out first dt=1/part.csv").exit_code == 0
+    expect run_command("--registry teams.json --out again --resume first dt=1/part.csv").stdout
+      == "ads  required  passed  (passed) carried\nrelease\n"
+
+    edit_verdict("./dt=1", "dt=1")
+    expect_refusal("--out out --resume first dt=1/part.csv", "the location differs")
   })
 }
 
