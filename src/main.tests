@@ -144,6 +144,36 @@ test "a stream of the runner's, which no check can read, is refused as a batch" 
   })
 }
 
+test "an option that's given twice is refused, however it's written" with scenarios {
+  (name, value, other): (Str, Str, Str) = each(
+    ("--registry", "teams.json", "lax.json"),
+    ("--out", "out", "other"),
+    ("--resume", "first", "second"),
+    ("--batch-id", "v1", "v2"),
+  )
+  again = "{name}{each(" ", "=")}{each(value, other)}"
+  with_teams([team("ads")], () => {
+    Exec.register("ads", passes)
+    write_file("lax.json", read_file("teams.json") else panic("the scene has a registry"))
+    expect run_command("--registry teams.json --out first --batch-id v1 s3://lake").exit_code == 0
+    once = "--out out --resume first --batch-id v1"
+    for words in ["{again} {once} s3://lake", "{once} s3://lake {again}"] {
+      expect_refusal(words, "{name} was given more than once")
+      expect files_in("other").is_empty()
+    }
+  })
+}
+
+test "what follows -- is the batch, and nothing more may follow" with scenarios {
+  with_teams([team("ads")], () => {
+    Exec.register("ads", passes)
+    write_file("--out", "id")
+    expect_refusal("--out out -- --out other", "too many arguments")
+    expect run_command("--registry teams.json --out out -- --out").exit_code == 0
+    expect saved_report().batch == "./--out"
+  })
+}
+
 test "a misspelled batch is refused, though its check would pass it" with scenarios {
   with_teams([team("ads")], () => {
     Exec.register("ads", passes)
