@@ -31,6 +31,7 @@ None.
 18. The runner itself never saves or prints a variable's value. A salted hash of a team's whole
     `env` is allowed.
 19. A batch that the runner finds missing is never released.
+20. Nothing on the command line is silently dropped.
 
 ## Other rules
 - A hung check is rerun, like one that rejects. No later pass makes up for it: one timeout or crash
@@ -96,6 +97,7 @@ None.
 - A notify command runs after the verdict is saved and the log so far is written, and gets one
   minute. Its standard output is discarded. If it fails, that's logged and the decision stands.
 - A registry with no teams or with an unknown field is refused, and so is an empty batch location.
+- `--help` among other arguments, even another `--help`, prints the help and exits with 2.
 - A path is looked up before `--out` is made, so the batch can't be a folder that the run creates.
 - A URL that happens to name something on this machine is looked at and read like a path.
 - Locations are compared as the checks get them, so `batch`, `./batch` and `batch/` all differ.

@@ -199,6 +199,10 @@ fn report_usage(problem: cli.Error) -> u8 {
     any Env.args returned arguments { arguments.size == 1 }
   }
 
+  if problem.reason is :repeated {
+    return io.report(exit_not_started, "consumer-gate: {problem.name} was given more than once")
+  }
+
   exit_code = cli.report(problem)
   if Env.args().size == 1 { exit_code } else { exit_not_started }
 }
@@ -226,7 +230,7 @@ fn main() -> u8 {
     }
   }
 
-  options = cli.read<Options>("consumer-gate", prints_help: false) catch e {
+  options = cli.read<Options>("consumer-gate", reject_repeats: true, prints_help: false) catch e {
     return report_usage(e)
   }
 
