@@ -265,6 +265,21 @@ test "the verdict identifies the batch as it was before any check started" with 
   })
 }
 
+test "a batch that changes during the run isn't released, and no owner is told" with scenarios {
+  with_registry(Registry { reruns: 1, notify: ["tell"], teams: [team("a"), team("b")] }, () => {
+    for name in ["a", "tell"] { Exec.register(name, passes) }
+    Exec.register_once("a", rejects)
+    Exec.register("b", Script { steps: [:sleep(50s)] })
+    write_file("batch.csv", "id,state\n1,ok\n")
+    process = start_command("--registry teams.json --out out batch.csv")
+    scenarios.wait(30s)
+    write_file("batch.csv", "id,state\n1,ok\n2,BAD\n")
+    expect process.wait_for_exit(1m) == 3 and process.stderr().contains("the batch changed")
+    expect process.stdout() == "" and read_file("out/verdict.json") is none
+    expect starts("tell") == 0 and not process.stderr().contains("is flaky")
+  })
+}
+
 test "an id stands in for the contents, and is never empty" with scenarios {
   with_teams([team("ads")], () => {
     Exec.register("ads", passes)
