@@ -6,6 +6,7 @@ import io
 import sockets
 import tasks
 import ./batches { Batch, BatchId }
+import ./digests
 import ./earlier_results { EarlierResults }
 import ./gate { TeamRun }
 import ./locations { Location }
@@ -101,6 +102,15 @@ fn judge_batch(
   // What's saved is the report of this run.
   claim before Results.save_verdict(_, saved) {
     any runner.run_checks(_, _, _, _, _) returned runs { saved == Report(batch, runs).to_json() }
+  }
+
+  // What's released is what was checked: it's been read again since, and was found the same.
+  claim before Results.save_verdict(_, _) {
+    after runner.run_checks(_, _, _, _, _) returned runs {
+      gate.decide(runs) is :hold
+        or batch.digest is none
+        or any digests.digest_of(_) returned again { again == batch.digest }
+    }
   }
 
   // Owners are sent to a verdict that's there.

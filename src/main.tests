@@ -280,6 +280,53 @@ test "a batch that changes during the run isn't released, and no owner is told" 
   })
 }
 
+table Part | path: Str {
+  top      | "batch/a"
+  hidden   | "batch/.a"
+  below    | "batch/part/a"
+  linked   | "store/a"
+  like_out | "batch/part/out/a.1.log"
+}
+
+// What a producer may do to a batch. `jam` adds a link that leads nowhere.
+type Edit = write(Part, Bool) | remove(Part) | jam
+type Edits = List<Edit> where it.size <= 3
+
+test "a batch is only released if it ends as it began, and a hold is always saved" (
+  edits: Edits,
+  is_good: Bool,
+  has_id: Bool,
+  is_out_inside: Bool,
+) with scenarios {
+  with_teams([team("a")], () => {
+    Exec.register("a", if is_good { passes } else { rejects })
+    at_first = Map.of([Part.top, :below, :linked], part => (part, true))
+    for part, flag in at_first { write_file(part.path, "{flag}") }
+    main_host().run_function(() => file_details.make_symlink("../store", "batch/link"))
+
+    out = if is_out_inside { "batch/new/out" } else { "out" }
+    id = if has_id { "--batch-id v1" } else { "" }
+    process = start_command("--registry teams.json --out {out} {id} batch")
+    var at_last = copy at_first
+    for number, change in edits {
+      scenarios.wait(2s)
+      match change {
+        :write(part, flag) => {
+          write_file(part.path, "{flag}")
+          at_last[part] = flag
+        }
+        :remove(part) => if at_last.swap_remove(part) is not none { remove_file(part.path) }
+        :jam => main_host().run_function(() => file_details.make_symlink("no", "batch/{number}"))
+      }
+    }
+
+    is_same = at_last == at_first and not edits.has(:jam)
+    exit_code = if not is_good { 1 } else if is_same or has_id { 0 } else { 3 }
+    expect process.wait_for_exit(1m) == exit_code
+    expect (read_file("{out}/verdict.json") is none) == (exit_code == 3)
+  })
+}
+
 test "an id stands in for the contents, and is never empty" with scenarios {
   with_teams([team("ads")], () => {
     Exec.register("ads", passes)
