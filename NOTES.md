@@ -30,7 +30,7 @@ None.
 17. A team's variables reach every attempt of its own check, and no other command.
 18. The runner itself never saves or prints a variable's value. A salted hash of a team's whole
     `env` is allowed.
-19. A batch that the runner finds missing is never released.
+19. A batch that the runner finds missing or changed is never released.
 20. Nothing on the command line is silently dropped.
 
 ## Other rules
@@ -103,8 +103,12 @@ None.
 - Locations are compared as the checks get them, so `batch`, `./batch` and `batch/` all differ.
 - Only files count toward a folder's contents, including hidden ones. An empty folder doesn't, nor
   do permissions, nor whether a file is reached by a link. A file is never the same as a folder.
-- A batch can't be read in full if it holds a link that leads nowhere or back to a folder above it,
-  or if a file changes while it's being read. The run says nothing of that, and only a resume does.
+- A batch can't be read in full if it holds a link that leads nowhere or back to a folder above it.
+  The run says nothing of that, and only a resume does.
+- A file has changed during a reading if it's added, removed or replaced, or gets another size or
+  date, between that reading's start and its end. So a `touch` then counts. After a change during
+  the first reading the checks still run. A hold is then saved with no digest, and can't be resumed.
+- A resume reads the batch again before it releases, even if every team was carried.
 - Results that are kept inside the batch's folder are part of its contents for the next run.
 - If only one of two runs has a `--batch-id`, their ids differ.
 - An earlier verdict.json is also damaged if it has an unknown field, no team, a team twice or one

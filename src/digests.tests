@@ -3,6 +3,15 @@ import system { FakeDisk }
 
 with Fs, Disk, FileInfo, FileControl = FakeDisk.new()
 
+fn reading_of(batch: Path) -> Reading {
+  io.make_folders("out")
+  read_batch(batch, io.stat("out") else panic("it was just made"))
+}
+
+fn digest_of(batch: Path) -> Text? {
+  if reading_of(batch) is :whole(digest) { digest } else { none }
+}
+
 fn make_folder(top: Path, files: [(Str, Str)]) -> Text? {
   io.make_folders(top)
   for (name, contents) in files {
@@ -81,7 +90,6 @@ test "links are followed, even out of the batch, and twice to one folder" {
 }
 
 test "a batch that can't be read in full has no digest" {
-  expect digest_of("s3://lake/orders") is none
   expect make_folder("batch", [("a", "1"), ("part/b", "2")]) is not none
   match each(0..4) {
     0 => file_details.make_symlink("nowhere", "batch/part/link")
@@ -90,12 +98,25 @@ test "a batch that can't be read in full has no digest" {
     else => Fs.denied = ["batch/part"]
   }
 
-  expect digest_of("batch") is none
+  expect reading_of("batch") is :unreadable
+}
+
+test "a batch that's gone has changed, even if a link to it is left" {
+  file_details.make_symlink("batch", "link")
+  expect reading_of("batch") is :changed and reading_of("link") is :changed
+}
+
+test "the run's own folder doesn't count, by any name" {
+  digest = make_folder("batch", [("a", "1")])
+  file_details.make_symlink("../out", "batch/results")
+  io.save("out/ads.1.log", "fine")
+  expect digest is not none and digest_of("batch") == digest
 }
 
 test "a read that's canceled isn't taken for a batch that can't be read" {
   io.save("batch", "abc")
+  top = io.stat(".") else panic("there's a working folder")
   _ = tasks.within(0s, () => {
-    expect digest_of("batch") fails io.Error { reason: :canceled, .. }
+    expect read_batch("batch", top) fails io.Error { reason: :canceled, .. }
   })
 }

@@ -31,14 +31,16 @@ pub Unusable is Shown {
 }
 
 // A check might pass a batch that's missing. Checks that share a pipe or a device each get a part
-// of it, or nothing, and might pass that too. Only they can judge a URL.
-pub fn look_up(location: Str, path: Path) {
+// of it, or nothing, and might pass that too. Only they can judge a URL, so this returns none for
+// one that names nothing here.
+pub fn look_up(location: Str, path: Path) -> Path? {
   found = find(path) catch e {
-    if is_url(location) { return }
+    if is_url(location) { return none }
     fail Unusable.not_found(location, e.reason)
   }
 
   if found.kind is not :file | :folder { fail Unusable.special_file(location) }
+  path
 }
 
 fn find(path: Path) -> io.Stat { io.stat(path) else fail io.error(path, :missing) }

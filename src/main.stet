@@ -5,7 +5,7 @@ import cli
 import io
 import sockets
 import tasks
-import ./batches { Batch, BatchId }
+import ./batches { Baseline, Batch, BatchId }
 import ./digests
 import ./earlier_results { EarlierResults }
 import ./gate { TeamRun }
@@ -53,6 +53,7 @@ const exit_unfinished: u8 = 3
 fn judge_batch(
   registered: Registry,
   batch: Batch,
+  baseline: Baseline?,
   earlier: EarlierResults?,
   results: Results,
 ) -> u8 {
@@ -108,9 +109,17 @@ fn judge_batch(
   claim before Results.save_verdict(_, _) {
     after runner.run_checks(_, _, _, _, _) returned runs {
       gate.decide(runs) is :hold
-        or batch.digest is none
-        or any digests.digest_of(_) returned again { again == batch.digest }
+        or if baseline is some(first) and first.reading is not :unreadable {
+          first.reading is :whole(_) and any digests.read_batch(path, _) returned again {
+            path == first.path and again == first.reading
+          }
+        }
     }
+  }
+
+  // A hold doesn't wait for that.
+  claim before digests.read_batch(_, _) {
+    any runner.run_checks(_, _, _, _, _) returned runs { gate.decide(runs) is :release }
   }
 
   // Owners are sent to a verdict that's there.
@@ -139,6 +148,7 @@ fn judge_batch(
   }
 
   report = Report(batch, runs)
+  if report.decision is :release and baseline is some(first) { first.confirm() }
   results.save_verdict(report.to_json())
   notices.report_flaky_checks(report, registered.notify, results.path)
   log_queue.flush()  // The summary comes last, if both streams go to one place.
@@ -173,17 +183,22 @@ fn with_env_hashes(planned: [TeamRun]) -> List<TeamRun> {
 fn judge_until_signal(
   registered: Registry,
   batch: Batch,
-  path: Path,
+  path: Path?,
   earlier: EarlierResults?,
   results: Results,
 ) -> u8 {
   // The batch is judged as it is now, and not as an earlier run found it.
-  claim before judge_batch(_, judged, _, _) {
-    any Batch.identified(given, _) returned found { given == batch and found == judged }
+  claim before judge_batch(_, judged, baseline, _, _) {
+    any Batch.identified(given, place, _) returned found {
+      given == batch and place == path and found == (judged, baseline)
+    }
   }
 
   (exit_code, received) = sockets.until_signal([:int, :term, :hup], time_to_stop, () => {
-    code = judge_batch(registered, batch.identified(path), earlier, results) catch e {
+    code = {
+      (identified, baseline) = batch.identified(path, results.stat)
+      judge_batch(registered, identified, baseline, earlier, results)
+    } catch e {
       match e {
         plans.Refusal(_) | earlier_results.LostOutput(_) =>
           io.report(exit_not_started, "consumer-gate: can't resume: {e}")
@@ -228,8 +243,8 @@ fn main() -> u8 {
   claim before cli.read<Options>(_, _, _, _, prints_help) { not prints_help }
 
   // No check is given a location that it could take for an option, or a path for an assignment.
-  claim before judge_batch(_, batch, _, _) { not batch.location.starts_with("-") }
-  claim before judge_batch(_, batch, _, _) {
+  claim before judge_batch(_, batch, _, _, _) { not batch.location.starts_with("-") }
+  claim before judge_batch(_, batch, _, _, _) {
     batch.location.contains(":/") or not locations.looks_like_assignment(batch.location)
   }
 
@@ -249,8 +264,7 @@ fn main() -> u8 {
   }
 
   batch = Batch { location: locations.as_operand(options.batch.text()), id: options.batch_id }
-  path: Path = "{options.batch.setting()}"
-  locations.look_up(batch.location, path) catch e {
+  path = locations.look_up(batch.location, "{options.batch.setting()}") catch e {
     return io.report(exit_not_started, "consumer-gate: can't use the batch: {e}")
   }
 

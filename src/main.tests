@@ -254,12 +254,12 @@ fn saved_report() -> Report {
 
 test "the verdict identifies the batch as it was before any check started" with scenarios {
   with_teams([team("ads")], () => {
-    Exec.register("ads", passes)
+    Exec.register("ads", rejects)
     write_file("batch", "abc")
     process = start_command("--registry teams.json --out out batch")
     scenarios.wait(5s)
     write_file("batch", "fixed")
-    expect process.wait_for_exit(10s) == 0 and saved_report().batch_id is none
+    expect process.wait_for_exit(10s) == 1 and saved_report().batch_id is none
     expect saved_report().batch_digest
       == "file:ba7816bf8f01cfea414140de5dae2223b00361a396177a9cb410ff61f20015ad"
   })

@@ -2,14 +2,20 @@
 import io
 import ./registry { TeamName }
 
-pub type Results { pub readonly path: Path, folder: io.Folder, lock: io.Lock }
+pub type Results {
+  pub readonly path: Path,
+  pub readonly stat: io.Stat,
+  folder: io.Folder,
+  lock: io.Lock,
+}
 
 // The folder has to be new or empty, so that nothing from another run is taken for this one's.
 pub fn Results.create(path: Path) -> Results {
   folder = io.Folder.open_or_create(path)
   lock = folder.lock(wait: 0s)
   if not folder.list_names().is_empty() { fail io.error(path, :not_empty) }
-  Results { path, folder, lock }
+  stat = folder.stat() else fail io.error(path, :missing)
+  Results { path, stat, folder, lock }
 }
 
 // Attempts are numbered from 1.

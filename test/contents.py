@@ -10,15 +10,14 @@ import subprocess
 import time
 from pathlib import Path
 
-Path("teams.json").write_text(json.dumps({"reruns": 0, "teams": [
-    {"name": "ads", "owners": ["ann"], "command": ["true"], "timeout_seconds": 30},
-]}))
 
-
-def start(*arguments):
+def start(*arguments, check="true"):
+    Path("teams.json").write_text(json.dumps({"reruns": 0, "teams": [
+        {"name": "ads", "owners": ["ann"], "command": ["sh", "-c", check], "timeout_seconds": 30},
+    ]}))
     shutil.rmtree("results", ignore_errors=True)
     command = [os.environ["PROGRAM"], "--registry", "teams.json", "--out", "results", *arguments]
-    return subprocess.Popen(command, stdout=subprocess.DEVNULL)
+    return subprocess.Popen(command, stdout=subprocess.DEVNULL, stderr=subprocess.PIPE)
 
 
 def digest(*arguments):
@@ -40,6 +39,14 @@ def is_reading(pid, path):
         return any(link.samefile(path) for link in Path(f"/proc/{pid}/fd").iterdir())
     except FileNotFoundError:
         return False
+
+
+# The second reading is the one after the check has started.
+def wait_for_reading(runner, path, number):
+    output = Path("results/ads.1.log")
+    while not ((number == 1 or output.exists()) and is_reading(runner.pid, path)):
+        assert runner.poll() is None
+        time.sleep(0.002)
 
 
 def test_large_file_takes_little_memory():
@@ -95,24 +102,55 @@ def test_what_cannot_be_read_in_full_is_still_checked():
     assert digest("odd") is None
 
 
-def test_a_signal_stops_the_reading():
-    make_sparse("endless", 1 << 40)
+def test_a_signal_stops_either_reading():
     for stop in [signal.SIGINT, signal.SIGTERM, signal.SIGHUP]:
         signal.signal(stop, signal.SIG_DFL)  # The runner would inherit it if this were ignored.
-        runner = start("endless")
+        for number, size, outputs in [(1, 1 << 40, []), (2, 0, ["ads.1.log"])]:
+            make_sparse("endless", size)
+            runner = start("endless", check="truncate -s 1T endless")
+            try:
+                wait_for_reading(runner, "endless", number)
+                runner.send_signal(stop)
+                assert runner.wait(5) == -stop
+            finally:
+                runner.kill()
+            assert os.listdir("results") == outputs
+
+
+# The check undoes a change from the first reading, so the second would find nothing wrong.
+def test_a_change_during_either_reading():
+    os.mkdir("busy")
+    make_sparse("busy/m", 1 << 26)
+    undo = "rm -f busy/new; echo 1 > busy/a; echo 1 > busy/z; truncate -s 64M busy/m"
+    subprocess.run(undo, shell=True, check=True)
+    changes = ["echo BAD >> busy/a", "echo BAD >> busy/m", "echo BAD > busy/new", "rm busy/z"]
+    cases = [(number, change, 0, 3) for number in [1, 2] for change in changes]
+    for number, change, answer, code in cases + [(1, changes[1], 1, 1)]:
+        runner = start("busy", check=f"{undo if number == 1 else 'true'}; exit {answer}")
         try:
-            while not is_reading(runner.pid, "endless"):
-                assert runner.poll() is None
-                time.sleep(0.01)
-            runner.send_signal(stop)
-            assert runner.wait(5) == -stop
+            wait_for_reading(runner, "busy/m", number)
+            runner.send_signal(signal.SIGSTOP)
+            subprocess.run(change, shell=True, check=True)
+            runner.send_signal(signal.SIGCONT)
+            assert runner.wait(60) == code, (number, change)
         finally:
             runner.kill()
-        assert os.listdir("results") == []
+        assert (b"changed" in runner.stderr.read()) == (code == 3)
+        assert Path("results/verdict.json").exists() == (code == 1)
+        subprocess.run(undo, shell=True, check=True)
+
+
+def test_dates_and_the_results_do_not_count():
+    os.mkdir("lake")
+    Path("lake/part.csv").write_text("id")
+    os.symlink("../results", "lake/results")
+    assert start("lake", check="echo checking; touch -d 2020-01-01 lake/part.csv").wait(60) == 0
 
 
 test_large_file_takes_little_memory()
 test_links_lead_out_of_the_batch()
 test_every_name_counts()
 test_what_cannot_be_read_in_full_is_still_checked()
-test_a_signal_stops_the_reading()
+test_a_signal_stops_either_reading()
+test_a_change_during_either_reading()
+test_dates_and_the_results_do_not_count()
