@@ -32,6 +32,7 @@ None.
     `env` is allowed.
 19. A batch that the runner finds missing or changed is never released.
 20. Nothing on the command line is silently dropped.
+21. No team's verdict depends on how long another team's program takes to start.
 
 ## Other rules
 - A hung check is rerun, like one that rejects. No later pass makes up for it: one timeout or crash
@@ -41,8 +42,9 @@ None.
 - Exit code 0 passes and 1 rejects, even from a check that dies with 1, as Python does at an
   exception. Any other code, a signal, or a program that's missing or can't be run is a crash, and
   is never rerun.
-- A start also counts as a shortage if the process that was to track the check can't be loaded, dies
-  before the check runs or doesn't answer in 30 seconds, since that says nothing against the team.
+- A start also counts as a shortage if the check's launcher or the process that tracks it can't be
+  loaded, or dies before the launcher is ready, since that says nothing against the team. An attempt
+  whose launcher ran short is logged as `interrupted`.
 - Only a required team can block the release, even by a timeout or a crash. A team is required
   unless it says otherwise.
 - A flaky check's owners are named in the verdict and the log, and the registry may give a command
@@ -72,8 +74,7 @@ None.
   input. It can't gain privileges, as with sudo, since the runner might then be unable to kill it.
 - A team's `env` is added to those variables, and may have any well-formed name, even `STET_…`.
 - In a team's `PATH`, a relative folder starts from the working folder. An empty `PATH` has none.
-- A check whose variables are too large for the system to pass has crashed. If they're too large
-  even to hand to its tracker, as 100 MB is, the start counts as a shortage.
+- A check whose variables are too large for the system to pass has crashed.
 - An `env` of `null` is refused. The message about a bad variable gives its place and not its name,
   since a malformed name may have a value in it.
 - A check's standard output and error go to one file, and count together against its limit.

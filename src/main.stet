@@ -2,6 +2,7 @@
 //
 // Runs every registered team's check against a batch, and says whether to release or hold it.
 import cli
+import exec
 import io
 import sockets
 import tasks
@@ -13,6 +14,7 @@ import ./locations { Location }
 import ./log_queue { LogQueue, QueuedLog }
 import ./notices
 import ./plans
+import ./processes
 import ./registry { Registry }
 import ./report { Report }
 import ./results { Results }
@@ -242,6 +244,9 @@ fn main() -> u8 {
   claim never uses Exit.quit except [cli.read]
   claim before cli.read<Options>(_, _, _, _, prints_help) { not prints_help }
 
+  // Only a launcher turns into another program, whose exit code then isn't the runner's.
+  claim before exec.replace(_, _) { processes.is_launcher returned true }
+
   // No check is given a location that it could take for an option, or a path for an assignment.
   claim before judge_batch(_, batch, _, _, _) { not batch.location.starts_with("-") }
   claim before judge_batch(_, batch, _, _, _) {
@@ -254,6 +259,8 @@ fn main() -> u8 {
       looked_up == path and found is some(stat) and stat.kind is :file | :folder
     }
   }
+
+  if processes.is_launcher() { return processes.run_launcher() }
 
   options = cli.read<Options>("consumer-gate", reject_repeats: true, prints_help: false) catch e {
     return report_usage(e)

@@ -1,5 +1,4 @@
-// These tests run the real main on a simulated machine, where each check plays a script. A team's
-// check is the program with the team's name.
+// These tests run the real main on a simulated machine, where each check plays a script.
 import exec { Script, ScriptStep }
 import file_details
 import json
@@ -11,6 +10,8 @@ import server/scenarios {
   CommandResult, power_loss, read_file, remove_file, run_command, set_disk_fault, start_command,
   write_file, read_file_bytes, main_host,
 }
+import ./fake_launchers { failing, launch_in, launcher, launching }
+import ./launches { Launch }
 import ./registry { Team }
 import ./variables { Name, Value }
 
@@ -26,6 +27,26 @@ fn team(name: Str, required: Bool = true, limit: Duration = 1m) -> Team {
   Team { name, owners: ["{name}@example.com"], command: [name], timeout_seconds: limit, required }
 }
 
+// Sets what a team's check does.
+fn install(name: Str, check: Script) { Exec.register(launcher, launching(check), [name]) }
+
+fn install_once(name: Str, check: Script) { Exec.register_once(launcher, launching(check), [name]) }
+
+// What each of a team's launchers was asked to run.
+fn launches_of(name: Str) -> List<Launch> {
+  var found = List<Launch>()
+  for index, words in Exec.calls {
+    if words == [launcher, name] { found.push(launch_in(Exec.stdin_of(index))) }
+  }
+
+  found
+}
+
+// Counts a team's attempts, or the runs of a notify command.
+fn starts(name: Str) -> Int {
+  Exec.calls.count(words => words == [launcher, name] or words[0] == name)
+}
+
 fn with_registry(registered: Registry, scene: fn()) {
   scenarios.run(main, autostart: false, files: [("teams.json", json.encode(registered))], scene)
 }
@@ -34,25 +55,26 @@ fn with_teams(teams: [Team], scene: fn()) { with_registry(Registry { reruns: 0, 
 
 test "every check gets the batch's location, and they all run at once" with scenarios {
   with_teams([Team { ..team("ads"), command: ["ads", "--strict"] }, team("billing")], () => {
-    for name in ["ads", "billing"] { Exec.register(name, passes) }
+    for name in ["ads", "billing"] { install(name, passes) }
     started = Clock.monotonic()
     run = run_command(arguments)
     expect Clock.monotonic() - started < 11s
     expect run.exit_code == 0
     expect run.stdout
       == "ads      required  passed  (passed)\nbilling  required  passed  (passed)\nrelease\n"
-    expect Exec.calls.has(["ads", "--strict", "s3://lake/batch-7"])
-    expect Exec.calls.has(["billing", "s3://lake/batch-7"])
+    batch = "s3://lake/batch-7"
+    expect launches_of("ads") == [Launch { command: ["ads", "--strict"], env: Map(), batch }]
+    expect launches_of("billing") == [Launch { command: ["billing"], env: Map(), batch }]
   })
 }
 
 test "a rejection, a crash, a hang or a missing program holds the batch" with scenarios {
   with_teams(["a", "b", "c", "d", "e"].map(name => team(name)), () => {
-    Exec.only_scripts = true
-    Exec.register("a", passes)
-    Exec.register("b", rejects)
-    Exec.register("c", crashes)
-    Exec.register("d", hangs)
+    install("a", passes)
+    install("b", rejects)
+    install("c", crashes)
+    install("d", hangs)
+    Exec.register(launcher, failing(:not_started("no such file or folder")), ["e"])
     run = run_command(arguments)
     expect run.exit_code == 1
     expect run.stdout == """
@@ -65,13 +87,14 @@ test "a rejection, a crash, a hang or a missing program holds the batch" with sc
 
       """
     expect read_file("out/b.1.log") == "a column is missing\n"
-    expect read_file("out/d.1.log") == "reading\n"
+    expect read_file("out/d.1.log") == "reading\n" and read_file("out/e.1.log") == ""
+    expect saved_report().teams[4].attempts[0].reason == "couldn't start: no such file or folder"
   })
 }
 
 test "each team has its own time limit, and an optional one blocks nothing" with scenarios {
   with_teams([team("a", required: false, limit: 9s), team("b", limit: 11s)], () => {
-    for name in ["a", "b"] { Exec.register(name, passes) }
+    for name in ["a", "b"] { install(name, passes) }
     run = run_command(arguments)
     expect run.exit_code == 0
     expect run.stdout
@@ -96,13 +119,13 @@ test "a bad registry, folder or location starts no check" with scenarios {
     expect run_command("--registry teams.json --out out ''").exit_code == 2
     write_file("out/verdict.json", "from an earlier run")
     expect run_command(arguments).exit_code == 2
-    expect not Exec.calls.any(words => words[0] == "ads")
+    expect starts("ads") == 0
   })
 }
 
 test "a batch that's named like a request for help isn't released" with scenarios {
   with_teams([team("ads")], () => {
-    Exec.register("ads", rejects)
+    install("ads", rejects)
     expect run_command("--registry teams.json --out out {each("-h", "--help")}").exit_code == 2
   })
 }
@@ -112,11 +135,11 @@ test "a check is given the batch that was named, and never as an option or an as
   start = each("", "./", "/data/", "s3://lake/", "@stage/", "-", "--")
   location = start + each("h", "help", "version=2", "-7", "dev/stdin", "dt=1/part", "lake/dt=1")
   with_teams([team("ads")], () => {
-    Exec.register("ads", passes)
+    install("ads", passes)
     if not location.contains(":/") { write_file(location.trim_prefix("./"), "id") }
     expect run_command("--registry teams.json --out out -- {location}").exit_code == 0
     given = saved_report().batch
-    expect Exec.calls.has(["ads", given]) and not given.starts_with("-")
+    expect launches_of("ads")[0].batch == given and not given.starts_with("-")
     is_misread = location.starts_with("-") or location is "version=2" | "dt=1/part"
     expect given == if is_misread { "./{location}" } else { location }
   })
@@ -124,7 +147,7 @@ test "a check is given the batch that was named, and never as an option or an as
 
 test "results that have a partition's name without ./ can't be resumed" with scenarios {
   with_teams([team("ads")], () => {
-    Exec.register("ads", passes)
+    install("ads", passes)
     write_file("dt=1/part.csv", "id")
     expect run_command("--registry teams.json --out first dt=1/part.csv").exit_code == 0
     expect run_command("--registry teams.json --out again --resume first dt=1/part.csv").stdout
@@ -138,9 +161,9 @@ test "results that have a partition's name without ./ can't be resumed" with sce
 test "a stream of the runner's, which no check can read, is refused as a batch" with scenarios {
   location = each("-", "/dev/stdin", "/dev/fd/0", "/dev/fd/63", "/proc/self/fd/11")
   with_teams([team("ads")], () => {
-    Exec.register("ads", passes)
+    install("ads", passes)
     expect run_command("--registry teams.json --out out {location}").exit_code == 2
-    expect not Exec.calls.any(words => words[0] == "ads")
+    expect starts("ads") == 0
   })
 }
 
@@ -153,7 +176,7 @@ test "an option that's given twice is refused, however it's written" with scenar
   )
   again = "{name}{each(" ", "=")}{each(value, other)}"
   with_teams([team("ads")], () => {
-    Exec.register("ads", passes)
+    install("ads", passes)
     write_file("lax.json", read_file("teams.json") else panic("the scene has a registry"))
     expect run_command("--registry teams.json --out first --batch-id v1 s3://lake").exit_code == 0
     once = "--out out --resume first --batch-id v1"
@@ -166,7 +189,7 @@ test "an option that's given twice is refused, however it's written" with scenar
 
 test "what follows -- is the batch, and nothing more may follow" with scenarios {
   with_teams([team("ads")], () => {
-    Exec.register("ads", passes)
+    install("ads", passes)
     write_file("--out", "id")
     expect_refusal("--out out -- --out other", "too many arguments")
     expect run_command("--registry teams.json --out out -- --out").exit_code == 0
@@ -176,7 +199,7 @@ test "what follows -- is the batch, and nothing more may follow" with scenarios 
 
 test "a misspelled batch is refused, though its check would pass it" with scenarios {
   with_teams([team("ads")], () => {
-    Exec.register("ads", passes)
+    install("ads", passes)
     write_file("batch.csv", "id,state\n1,BAD\n")
     id = each("", "--batch-id v1")
     for path in ["bacth.csv", "batch.csv/below", "s3:lake", "/lake/orders"] {
@@ -190,17 +213,17 @@ test "a misspelled batch is refused, though its check would pass it" with scenar
 
 test "a name that's too long for a file is refused before any check starts" with scenarios {
   with_teams([team("ads"), team("other", required: false)], () => {
-    for name in ["ads", "other"] { Exec.register(name, passes) }
+    for name in ["ads", "other"] { install(name, passes) }
     registered = read_file("teams.json") else panic("the scene has a registry")
     write_file("teams.json", registered.replace(`"name":"other"`, "\"name\":\"{"x".repeat(250)}\""))
     expect run_command(arguments).exit_code == 2
-    expect not Exec.calls.any(words => words[0] == "ads")
+    expect starts("ads") == 0
   })
 }
 
 test "of two runs that are given one folder, only one uses it" with scenarios {
   with_teams([team("ads")], () => {
-    Exec.register("ads", passes)
+    install("ads", passes)
     expect tasks.map_index(2, _ => run_command(arguments).exit_code).sorted() == [0, 2]
     expect read_file("out/ads.1.log") == "fine\n"
   })
@@ -208,10 +231,10 @@ test "of two runs that are given one folder, only one uses it" with scenarios {
 
 test "reruns tell a flaky check from a real rejection" with scenarios {
   with_registry(Registry { reruns: 2, teams: [team("a"), team("b"), team("c")] }, () => {
-    Exec.register("a", passes)
-    Exec.register("b", rejects)
-    Exec.register("c", passes)
-    Exec.register_once("c", rejects)
+    install("a", passes)
+    install("b", rejects)
+    install("c", passes)
+    install_once("c", rejects)
     expect run_command(arguments).stdout == """
       a  required  passed    (passed)
       b  required  rejected  (rejected, rejected, rejected)
@@ -226,9 +249,9 @@ test "reruns tell a flaky check from a real rejection" with scenarios {
 
 test "a rerun doesn't wait for another team's check" with scenarios {
   with_registry(Registry { reruns: 2, teams: [team("quick"), team("slow")] }, () => {
-    Exec.register("quick", passes)
-    Exec.register_once("quick", rejects)
-    Exec.register("slow", Script { steps: [:sleep(50s)] })
+    install("quick", passes)
+    install_once("quick", rejects)
+    install("slow", Script { steps: [:sleep(50s)] })
     started = Clock.monotonic()
     expect run_command(arguments).exit_code == 0
     expect Clock.monotonic() - started < 51s
@@ -237,7 +260,7 @@ test "a rerun doesn't wait for another team's check" with scenarios {
 
 test "each attempt's outcome is logged, and so is each group that was killed" with scenarios {
   with_registry(Registry { reruns: 2, teams: [team("ads")] }, () => {
-    for script in [rejects, hangs, crashes] { Exec.register_once("ads", script) }
+    for script in [rejects, hangs, crashes] { install_once("ads", script) }
     expect run_command(arguments).stderr == """
       info: an attempt ended team="ads" attempt=1 outcome=rejected reason="exited with 1"
       warn: killed a process group team="ads" attempt=2
@@ -254,7 +277,7 @@ fn saved_report() -> Report {
 
 test "the verdict identifies the batch as it was before any check started" with scenarios {
   with_teams([team("ads")], () => {
-    Exec.register("ads", rejects)
+    install("ads", rejects)
     write_file("batch", "abc")
     process = start_command("--registry teams.json --out out batch")
     scenarios.wait(5s)
@@ -267,9 +290,10 @@ test "the verdict identifies the batch as it was before any check started" with 
 
 test "a batch that changes during the run isn't released, and no owner is told" with scenarios {
   with_registry(Registry { reruns: 1, notify: ["tell"], teams: [team("a"), team("b")] }, () => {
-    for name in ["a", "tell"] { Exec.register(name, passes) }
-    Exec.register_once("a", rejects)
-    Exec.register("b", Script { steps: [:sleep(50s)] })
+    install("a", passes)
+    Exec.register("tell", passes)
+    install_once("a", rejects)
+    install("b", Script { steps: [:sleep(50s)] })
     write_file("batch.csv", "id,state\n1,ok\n")
     process = start_command("--registry teams.json --out out batch.csv")
     scenarios.wait(30s)
@@ -299,7 +323,7 @@ test "a batch is only released if it ends as it began, and a hold is always save
   is_out_inside: Bool,
 ) with scenarios {
   with_teams([team("a")], () => {
-    Exec.register("a", if is_good { passes } else { rejects })
+    install("a", if is_good { passes } else { rejects })
     at_first = Map.of([Part.top, :below, :linked], part => (part, true))
     for part, flag in at_first { write_file(part.path, "{flag}") }
     main_host().run_function(() => file_details.make_symlink("../store", "batch/link"))
@@ -329,7 +353,7 @@ test "a batch is only released if it ends as it began, and a hold is always save
 
 test "an id stands in for the contents, and is never empty" with scenarios {
   with_teams([team("ads")], () => {
-    Exec.register("ads", passes)
+    install("ads", passes)
     write_file("batch", "abc")
     expect run_command("--registry teams.json --out out --batch-id '' batch").exit_code == 2
     expect run_command("--registry teams.json --out out --batch-id v1 batch").exit_code == 0
@@ -375,7 +399,7 @@ test "the verdict matches a simple model" (plans: Plans, reruns: Reruns) with sc
     for index, plan in plans {
       for number, behavior in plan.behaviors {
         steps: List<ScriptStep> = [:stdout("{index} {number}"), :sleep(behavior.run_time)]
-        Exec.register_once("t{index}", Script { code: behavior.code, steps })
+        install_once("t{index}", Script { code: behavior.code, steps })
       }
     }
 
@@ -420,7 +444,7 @@ test "an output is whole, or says how much is missing, and no outcome changes" (
     var steps = List<ScriptStep>()
     for piece in pieces { steps.extend([:stdout(piece), :sleep(1ms)]) }
     steps.push(:sleep(behavior.run_time))
-    Exec.register("a", Script { code: behavior.code, steps })
+    install("a", Script { code: behavior.code, steps })
     run = run_command(arguments)
     expect run.exit_code == if behavior.outcome == "passed" { 0 } else { 1 }
 
@@ -443,7 +467,7 @@ test "the largest limit keeps an output whole" with scenarios {
   with_registry(
     Registry { reruns: 0, max_output_bytes: Int.max_value(), teams: [team("a")] },
     () => {
-      Exec.register("a", passes)
+      install("a", passes)
       expect run_command(arguments).exit_code == 0 and read_file("out/a.1.log") == "fine\n"
     },
   )
@@ -452,8 +476,8 @@ test "the largest limit keeps an output whole" with scenarios {
 test "an output is cut even if a signal or a shortage stops the run" with scenarios {
   is_signal = each(true, false)
   with_registry(Registry { reruns: 1, max_output_bytes: 4, teams: [team("a"), team("b")] }, () => {
-    Exec.register("a", hangs)
-    Exec.register("b", rejects)
+    install("a", hangs)
+    install("b", rejects)
     process = start_command(arguments)
     scenarios.wait(5s)
     if is_signal { process.signal(:term) } else { Exec.spawn.answer_next(:failed(:too_many)) }
@@ -466,7 +490,7 @@ test "an output is cut even if a signal or a shortage stops the run" with scenar
 test "a signal kills every group, and leaves no verdict" with scenarios {
   (signal, exit_code): (SignalKind, Int) = each((:hup, 129), (:int, 130), (:term, 143))
   with_registry(Registry { reruns: 2, teams: [team("a"), team("b", required: false)] }, () => {
-    for name in ["a", "b"] { Exec.register(name, hangs) }
+    for name in ["a", "b"] { install(name, hangs) }
     process = start_command(arguments)
     scenarios.wait(5s)
     process.signal(signal)
@@ -474,7 +498,7 @@ test "a signal kills every group, and leaves no verdict" with scenarios {
     for name in ["a", "b"] {
       expect process.stderr().contains("killed a process group team=\"{name}\" attempt=1")
       expect read_file("out/{name}.1.log") == "reading\n"
-      expect Exec.calls.count(words => words[0] == name) == 1
+      expect starts(name) == 1
     }
 
     expect read_file("out/verdict.json") is none
@@ -482,22 +506,22 @@ test "a signal kills every group, and leaves no verdict" with scenarios {
 }
 
 test "a signal while the checks are being started starts no more of them" with scenarios {
-  with_teams(List.filled_by(60, index => Team { ..team("t{index}"), command: ["check"] }), () => {
-    Exec.register("check", hangs)
+  with_teams(List.filled_by(60, index => team("t{index}")), () => {
+    Exec.register(launcher, launching(hangs))
     process = start_command(arguments)
     scenarios.wait(30ms)
-    started = Exec.calls.count(words => words[0] == "check")
+    started = Exec.calls.count(words => words[0] == launcher)
     expect 0 < started < 50
     process.signal(:term)
     expect process.wait_for_exit(3s) == 143
-    expect Exec.calls.count(words => words[0] == "check") <= started + 1  // One may be under way.
+    expect Exec.calls.count(words => words[0] == launcher) <= started + 1  // One may be under way.
     expect read_file("out/verdict.json") is none
   })
 }
 
 test "after a signal, the runner waits long enough to name a group that survives" with scenarios {
   with_teams([team("a")], () => {
-    Exec.register("a", hangs)
+    install("a", hangs)
     process = start_command(arguments)
     scenarios.wait(5s)
     for _ in 0..3 { Exec.signal.answer_next(:done) }  // SIGTERM, SIGCONT and SIGKILL do nothing.
@@ -509,8 +533,8 @@ test "after a signal, the runner waits long enough to name a group that survives
 
 test "output that can't be kept stops the other checks, and releases nothing" with scenarios {
   with_teams([team("a"), team("b")], () => {
-    Exec.register("a", passes)
-    Exec.register("b", hangs)
+    install("a", passes)
+    install("b", hangs)
     process = start_command(arguments)
     scenarios.wait(5s)
     set_disk_fault(:full)
@@ -524,8 +548,8 @@ test "a shortage at a rerun stops the run, and blames nobody" with scenarios {
   (reason, named): (FsError, Str) =
     each((:too_many, "file descriptors"), (:busy, "processes"), (:other, "memory"))
   with_registry(Registry { reruns: 1, teams: [team("a"), team("b", each(true, false))] }, () => {
-    Exec.register("a", hangs)
-    Exec.register("b", rejects)
+    install("a", hangs)
+    install("b", rejects)
     process = start_command(arguments)
     scenarios.wait(5s)
     Exec.spawn.answer_next(:failed(reason))
@@ -536,14 +560,52 @@ test "a shortage at a rerun stops the run, and blames nobody" with scenarios {
   })
 }
 
+test "a launcher that runs short or dies stops the run, and blames nobody" with scenarios {
+  (script, named): (Script, Str) = each(
+    (failing(:shortage(:processes)), "lack of processes"),
+    (Script { code: each(0, 1, 102), steps: [:read_to_end, :stderr("out of memory\n")] }, "memory"),
+  )
+  with_registry(Registry { reruns: 1, teams: ["a", "b", "c"].map(name => team(name)) }, () => {
+    install("a", hangs)
+    for name in ["b", "c"] { Exec.register(launcher, script, [name]) }
+    run = run_command(arguments)
+    expect run.exit_code == 3 and run.stderr.contains(named) and starts("b") == 1
+    expect run.stderr.count("outcome=") == run.stderr.count("outcome=interrupted")
+    expect run.stderr.contains(`killed a process group team="a" attempt=1`)
+    expect run.stdout == "" and read_file("out/verdict.json") is none
+  })
+}
+
+test "the time to start counts against a team's own limit, and no other's" with scenarios {
+  // The launcher is slow before its report, or after it.
+  (before, after) = each((55s, 0s), (0s, 55s), (1h, 0s), (0s, 1h))
+  steps: List<ScriptStep> = [
+    :read_to_end,
+    :sleep(before),
+    :stdout(launches.ready_report),
+    :sleep(after + 10s),
+  ]
+  teams = [team("slow", required: false), team("quick", limit: 11s)]
+  with_registry(Registry { reruns: 1, teams }, () => {
+    Exec.register(launcher, Script { steps }, ["slow"])
+    install("quick", passes)
+    expect run_command(arguments).stdout == """
+      slow   optional  timed_out  (timed_out, timed_out)
+      quick  required  passed     (passed)
+      release
+
+      """
+  })
+}
+
 test "no verdict names an output that was removed or rewritten during the run" with scenarios {
   // The first attempt is still running after 5 seconds, and both have ended after 30.
   (time, output) = each((5s, "a.1.log"), (15s, "a.1.log"), (15s, "a.2.log"), (30s, "a.2.log"))
   contents: Text? = each(none, "", "read", "reading\nand more")
   teams = [team("a", required: false), team("b")]
   with_registry(Registry { reruns: 1, max_output_bytes: each(100, 6), teams }, () => {
-    Exec.register("a", Script { code: 1, steps: [:stdout("reading\n"), :sleep(10s)] })
-    Exec.register("b", Script { steps: [:sleep(50s)] })
+    install("a", Script { code: 1, steps: [:stdout("reading\n"), :sleep(10s)] })
+    install("b", Script { steps: [:sleep(50s)] })
     process = start_command(arguments)
     scenarios.wait(time)
     path = "out/{output}"
@@ -555,8 +617,8 @@ test "no verdict names an output that was removed or rewritten during the run" w
 
 test "whatever fails, a rejected batch isn't released" with scenarios {
   with_registry(Registry { reruns: 1, teams: [team("a"), team("b")] }, () => {
-    Exec.register("a", passes)
-    Exec.register("b", rejects)
+    install("a", passes)
+    install("b", rejects)
     simulate(() => { expect run_command(arguments).exit_code != 0 })
     if read_file("out/verdict.json") is not none {
       report = saved_report()
@@ -574,8 +636,8 @@ test "whatever fails, a verdict that survives a power cut has all of its outputs
   with_registry(
     Registry { reruns: 1, max_output_bytes: limit, teams: [team("a"), team("b")] },
     () => {
-      for name in ["a", "b"] { Exec.register(name, passes) }
-      Exec.register_once("b", rejects)
+      for name in ["a", "b"] { install(name, passes) }
+      install_once("b", rejects)
       exit_code = simulate(() => run_command(arguments).exit_code)
       power_loss()
 
@@ -599,8 +661,8 @@ fn with_three_teams(notify: List<Text>?, scene: fn()) {
 
 test "a flaky check is logged with its owners, and doesn't block the release" with scenarios {
   with_three_teams(notify: none, () => {
-    for name in ["a", "b", "c"] { Exec.register(name, passes) }
-    for name in ["a", "c"] { Exec.register_once(name, rejects) }
+    for name in ["a", "b", "c"] { install(name, passes) }
+    for name in ["a", "c"] { install_once(name, rejects) }
     run = run_command(arguments)
     expect run.exit_code == 0
     expect run.stderr.contains(`warn: a check is flaky team="a" owners="ann, bo"`)
@@ -610,8 +672,8 @@ test "a flaky check is logged with its owners, and doesn't block the release" wi
 
 test "the notify command is run once for each flaky team" with scenarios {
   with_three_teams(notify: ["tell", "-q"], () => {
-    for name in ["a", "b", "c"] { Exec.register(name, passes) }
-    for name in ["a", "c"] { Exec.register_once(name, rejects) }
+    for name in ["a", "b", "c"] { install(name, passes) }
+    for name in ["a", "c"] { install_once(name, rejects) }
     Exec.register("tell", passes)
     run = run_command(arguments)
     expect run.exit_code == 0 and not run.stderr.contains("error")
@@ -623,8 +685,8 @@ test "the notify command is run once for each flaky team" with scenarios {
 test "a notify command gets one minute, and its output is discarded" with scenarios {
   (run_time, errors) = each((59s, 0), (61s, 1))
   with_three_teams(notify: ["tell"], () => {
-    for name in ["a", "b", "c"] { Exec.register(name, passes) }
-    Exec.register_once("a", rejects)
+    for name in ["a", "b", "c"] { install(name, passes) }
+    install_once("a", rejects)
     Exec.register("tell", Script { steps: [:stdout("sending\n"), :sleep(run_time)] })
     run = run_command(arguments)
     expect run.exit_code == 0 and run.stderr.count("weren't told") == errors
@@ -635,8 +697,8 @@ test "a notify command gets one minute, and its output is discarded" with scenar
 test "a notify command that fails or hangs is logged, and the batch is released" with scenarios {
   script = each(rejects, hangs, Script { runnable: false })
   with_three_teams(notify: ["tell"], () => {
-    for name in ["a", "b", "c"] { Exec.register(name, passes) }
-    for name in ["a", "c"] { Exec.register_once(name, rejects) }
+    for name in ["a", "b", "c"] { install(name, passes) }
+    for name in ["a", "c"] { install_once(name, rejects) }
     Exec.register("tell", script)
     started = Clock.monotonic()
     run = run_command(arguments)
@@ -652,8 +714,6 @@ fn run_into(out: Str, options: Str = "") -> CommandResult {
   run_command("--registry teams.json --out {out} {options} batch")
 }
 
-fn starts(program: Str) -> Int { Exec.calls.count(words => words[0] == program) }
-
 fn held_teams() -> List<Team> {
   [team("a"), team("b"), team("c"), team("d", required: false)]
 }
@@ -664,11 +724,12 @@ fn with_held_run(scene: fn()) {
   registered = Registry { reruns: 1, max_output_bytes: 9, notify: ["tell"], teams: held_teams() }
   with_registry(registered, () => {
     write_file("batch/part/orders.csv", "id,amount\n1,20\n")
-    Exec.register("a", Script { steps: [:stdout("0123456789")] })
-    for name in ["b", "c", "e", "tell"] { Exec.register(name, passes) }
-    Exec.register_once("b", rejects)
-    Exec.register_once("c", crashes)
-    Exec.register("d", Script { code: 1, steps: [:stdout("no\n")] })
+    install("a", Script { steps: [:stdout("0123456789")] })
+    for name in ["b", "c", "e"] { install(name, passes) }
+    Exec.register("tell", passes)
+    install_once("b", rejects)
+    install_once("c", crashes)
+    install("d", Script { code: 1, steps: [:stdout("no\n")] })
     expect run_into("first").stdout == """
       a  required  passed    (passed)
       b  required  flaky     (rejected, passed)
@@ -725,6 +786,7 @@ test "a resumed run can be resumed, though the first is gone" with scenarios {
       teams: [team("a"), team("b", limit: 61s), team("d"), Team { ..team("c"), command: ["d"] }],
     })
 
+    install("c", rejects)
     run = run_into("third", "--resume second")
     expect run.exit_code == 1 and run.stdout == """
       a  required  passed    (passed) carried
@@ -746,8 +808,8 @@ test "a resumed run can be resumed, though the first is gone" with scenarios {
 
 test "a batch that can't be read is resumed by its id, and no check need run" with scenarios {
   with_teams([team("a"), team("b")], () => {
-    Exec.register("a", passes)
-    Exec.register("b", hangs)
+    install("a", passes)
+    install("b", hangs)
     command = "--registry teams.json s3://lake/orders"
     expect run_command("{command} --out first --batch-id v1").exit_code == 1
     refused = run_command("{command} --out second --batch-id v2 --resume first")
@@ -802,7 +864,7 @@ test "a verdict that's missing, damaged or wrong is refused" with scenarios {
 
 test "a run whose batch wasn't identified can't be resumed" with scenarios {
   with_teams([team("a")], () => {
-    Exec.register("a", passes)
+    install("a", passes)
     expect run_command("--registry teams.json --out first s3://lake/orders").exit_code == 0
     for id in ["", "--batch-id v1"] {
       expect_refusal("--out out --resume first {id} s3://lake/orders", "doesn't identify its batch")
@@ -892,7 +954,7 @@ test "a chain of resumes matches a simple model" (days: [Day; 3], reruns: [Rerun
         to_start += outcomes.size
         for number, behavior in listing.plan.behaviors[..outcomes.size] {
           steps: List<ScriptStep> = [:stdout("{day} {name} {number}"), :sleep(behavior.run_time)]
-          Exec.register_once(name, Script { code: behavior.code, steps })
+          install_once(name, Script { code: behavior.code, steps })
         }
       }
 
@@ -971,17 +1033,9 @@ fn team_with(name: Str, env: [(Name, Value)]) -> Team {
   Team { ..team(name), env: Map.of_pairs(env) }
 }
 
-// The variables that were added to the runner's, for each start of a program.
-fn variables_given(program: Str) -> List<List<Text>> {
-  var given = List<List<Text>>()
-  for index, words in Exec.calls {
-    if words[0] != program { continue }
-    options = Exec.start_settings[index]
-    expect options.env.is_empty()
-    given.push(options.settings.map(added => "{added.name}={added.value}"))
-  }
-
-  given
+// The variables that were added to the runner's, for each of a team's attempts.
+fn variables_given(name: Str) -> List<List<Text>> {
+  launches_of(name).map(launch => launch.env.map((variable, value) => "{variable}={value}"))
 }
 
 test "a team's variables reach each of its attempts, and no other command" with scenarios {
@@ -991,16 +1045,24 @@ test "a team's variables reach each of its attempts, and no other command" with 
     team_with("c", [("DB_URL", "$HOME")]),
   ]
   with_registry(Registry { reruns: 1, teams, notify: ["tell"] }, () => {
-    for name in ["a", "b", "c", "tell"] { Exec.register(name, passes) }
-    for name in ["a", "b"] { Exec.register_once(name, rejects) }
-    Exec.register_once("c", hangs)
+    for name in ["a", "b", "c"] { install(name, passes) }
+    Exec.register("tell", passes)
+    for name in ["a", "b"] { install_once(name, rejects) }
+    install_once("c", hangs)
     expect run_command(arguments).exit_code == 1
     for listed in teams {
       expect variables_given(listed.name)
         == List.filled(2, listed.env.map((name, value) => "{name}={value}"))
     }
 
-    expect variables_given("tell") == [[], []]
+    // A launcher or a notify command starts with none.
+    expect starts("tell") == 2
+    for index, words in Exec.calls {
+      options = Exec.start_settings[index]
+      if words[0] != "main" {
+        expect options.env.is_empty() and options.settings.is_empty()
+      }
+    }
   })
 }
 
@@ -1008,8 +1070,8 @@ test "no value is saved or printed, however the check ends" with scenarios {
   script = each(passes, rejects, crashes, hangs, Script { runnable: false })
   teams = [team_with("a", [("DB_URL", "db://a:hunter2"), ("PATH", "/hunter2")])]
   with_registry(Registry { reruns: 1, teams, notify: ["tell"] }, () => {
-    Exec.register("a", passes)
-    Exec.register_once("a", script)
+    install("a", passes)
+    install_once("a", script)
     Exec.register("tell", crashes)
     run = run_command(arguments)
     expect saved_report().teams.size == 1 and not (run.stdout + run.stderr).contains("hunter2")
@@ -1032,7 +1094,7 @@ test "a bad env starts no check, even if its team is optional" with scenarios {
 test "the verdict has a hash of each team's own variables, if it has any" with scenarios {
   teams = [team_with("a", [("N", "1")]), team("b"), team_with("c", [("N", "2")])]
   with_teams(teams, () => {
-    for listed in teams { Exec.register(listed.name, passes) }
+    for listed in teams { install(listed.name, passes) }
     expect run_command(arguments).exit_code == 0
     for index, listed in saved_report().teams {
       for at, other in teams {
@@ -1047,7 +1109,7 @@ test "a resume reruns a team whose variables were added, changed or removed" wit
   earlier = [team("a"), team_with("b", [url]), team_with("c", [url]), team_with("d", [url, limit])]
   with_teams(earlier, () => {
     write_file("batch", "id")
-    for name in ["a", "b", "c", "d"] { Exec.register(name, passes) }
+    for name in ["a", "b", "c", "d"] { install(name, passes) }
     expect run_into("first").exit_code == 0
 
     teams = [

@@ -44,11 +44,10 @@ pub fn Orphans.may_be_from(
   checks: Children<Int>,
   others: [Int],
 ) -> Bool {
-  // The library's word is only taken for a run that never started, or that ended with nothing left
-  // and its tracker alive. For any other, the runner has looked for itself.
+  // The library's word is only taken for a run that ended with nothing left and its tracker alive.
+  // For any other, the runner has looked for itself.
   claim if not result {
-    (run.status is :not_runnable | :failed(_) and run.status != :failed(:other))
-      or (run.complete and run.stop_result is none and run.status != :killed(9))
+    (run.complete and run.stop_result is none and run.status != :killed(9))
       or Exec.adopted returned :ok(_)
   }
 
@@ -67,13 +66,6 @@ pub fn Orphans.may_be_from(
   }
 
   true
-}
-
-// Whether any orphan, running or not, has appeared since the last search. It's false if they can't
-// be listed.
-pub fn Orphans.has_unseen(self) -> Bool {
-  (Exec.adopted() is :ok(running) and running.any(id => not @seen.has(id)))
-    or (Exec.unreaped() is :ok(exited) and exited.any(id => not @seen.has(id)))
 }
 
 // Whether an orphan is running that hadn't been seen. Returns none if they can't be listed.
@@ -97,7 +89,5 @@ fn Orphans.note_new(edit self, ids: [Int]) -> Bool {
 }
 
 fn involved_kill(run: exec.RunResult) -> Bool {
-  // With `:other`, the tracker may have been killed before it could report the start.
-  if run.status is :not_runnable | :failed(_) { return run.status == :failed(:other) }
   not run.complete or run.stop_result is not none or run.status == :killed(sigkill)
 }

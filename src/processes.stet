@@ -1,12 +1,13 @@
 // How the registry's commands are started and stopped, and what their ends mean.
 import exec
+import io
+import json
 import logging
 import system
 import unix
-import ./orphans { Orphans }
-import ./registry { CommandLine }
-import ./shortages
-import ./variables { Variables }
+import ./launches { Launch }
+import ./registry { CommandLine, TeamName }
+import ./shortages { Shortage }
 import ./verdicts { Attempt, Ending, Group }
 
 // How long a group has to clean up, between SIGTERM and SIGKILL.
@@ -25,49 +26,24 @@ fn with_arguments(command: CommandLine, extra_arguments: [Text]) -> exec.Command
   exec.any_program(command[0], command[1..] + extra_arguments)
 }
 
-// Whether it's none of Linux's errors for a lack of processes, memory or descriptors (EAGAIN,
-// ENOMEM, ENFILE and EMFILE), or for a tracker that died as it started (EPIPE and ECONNRESET).
-spec fn is_about_program(error_number: Int) -> Bool {
-  error_number is not 11 | 12 | 23 | 24 | 32 | 104
-}
+// The name that a launcher is started under. No argument can make the runner into one.
+const launcher_name = "consumer-gate-launcher"
 
-// Fails if the runner is short of something that a start takes.
-pub fn start_check(
-  command: CommandLine,
-  env: Variables,
-  batch: Str,
-  orphans: Orphans,
-) -> exec.StartResult {
+// A launcher only exits if it couldn't turn into its check.
+const exit_not_launched: u8 = 127
+
+const enoexec = 8
+const not_a_program = "it isn't a program"
+
+// The team's name is only there for whoever lists the processes. Nothing else of the team's is
+// involved, so any failure is the runner's own.
+pub fn start_launcher(team: TeamName) -> exec.Child {
   claim before exec.start(_, options) { options.group is :tree(wait) and wait == 2s }
-
-  // The check is given each of these variables as it is, and no others are added.
-  claim before exec.start(_, options) {
-    entries = env.entry_list()
-    options.env.size == 0
-      and options.settings.size == entries.size
-      and every index, entry in entries {
-        added = options.settings[index]
-        added.name == entry.key and added.value == entry.value and not added.unsets_
-      }
-  }
-
-  // A start that failed is only left to count as a crash if nothing had run out. Where the reason
-  // could mean either, the system has said that it's the program, or else the check was seen to
-  // have run.
-  claim if succeeds and result is :failed(reason) {
-    reason is not :too_many
-      and if reason is :busy | :other {
-        any FileInfo.take_cause(_) returned cause {
-          if cause is some(error) {
-            is_about_program(error.number)
-          } else {
-            Orphans.has_unseen returned true
-          }
-        }
-      }
-  }
+  claim before exec.start(_, options) { options.env.size == 0 and options.settings.size == 0 }
 
   options = exec.Start {
+    argv0: launcher_name,
+    input: :pipe,
     output: :pipe,
     error: :same_as_output,
 
@@ -80,23 +56,85 @@ pub fn start_check(
     // might then be impossible to kill.
     inherits: false,
     overrides: exec.any_environment(),
-
-    // These win over the operator's, and a PATH among them is where the program is looked up.
-    settings: env.map((name, value) => exec.any_env(system.any_setting(name), value)),
   }
 
   FileInfo.forget_causes()
-  started = exec.start(with_arguments(command, [batch]), options)
-  if started is :failed(reason) {
-    cause = FileInfo.take_cause(reason)
+  match take exec.start(exec.any_program("/proc/self/exe", [team]), options) {
+    :started(child) => child
+    :not_runnable => fail Shortage.unknown
+    :failed(reason) => {
+      cause = FileInfo.take_cause(reason)
+      fail shortages.behind_failed_start(reason, cause?.number) else Shortage.unknown
+    }
+  }
+}
 
-    // A tracker that its check killed at once fails in the same way as one that couldn't be loaded.
-    // But then the check has become an orphan.
-    if reason is :other and cause is none and orphans.has_unseen() { return started }
-    if shortages.behind_failed_start(reason, cause?.number) is some(shortage) { fail shortage }
+pub fn is_launcher() -> Bool {
+  Process.program_name() is :ok(name) and name == launcher_name
+}
+
+// This is the whole of a launcher's run.
+pub fn run_launcher() -> u8 {
+  {
+    launch = json.decode_strict<Launch>(io.read_stdin())
+    io.write_stdout(launches.failure_report(turn_into_check(launch)))
+  } catch _ {
+    // The runner counts a launcher that reports nothing as a shortage.
   }
 
-  started
+  exit_not_launched
+}
+
+// Whether it's none of Linux's errors for a lack of processes, memory or descriptors (EAGAIN,
+// ENOMEM, ENFILE and EMFILE), or for a tracker that died as it started (EPIPE and ECONNRESET).
+spec fn is_about_program(error_number: Int) -> Bool {
+  error_number is not 11 | 12 | 23 | 24 | 32 | 104
+}
+
+// Only returns if that can't be done.
+fn turn_into_check(launch: Launch) -> launches.Failure {
+  // The check is given each of these variables as it is, and no others are added.
+  claim before exec.replace(_, options) {
+    entries = launch.env.entry_list()
+    options.env.size == 0
+      and options.settings.size == entries.size
+      and every index, entry in entries {
+        added = options.settings[index]
+        added.name == entry.key and added.value == entry.value and not added.unsets_
+      }
+  }
+
+  // A start that failed is only left to count as a crash if nothing had run out. Where the reason
+  // could mean either, the system has said that it's the program.
+  claim if succeeds and result is :not_started(_) {
+    any exec.replace(_, _) returned reason {
+      reason is not :too_many
+        and if reason is :busy | :other {
+          any FileInfo.take_cause(_) returned cause {
+            cause is some(error) and is_about_program(error.number)
+          }
+        }
+    }
+  }
+
+  command = with_arguments(launch.command, [launch.batch])
+  options = exec.Start {
+    input: :discard,
+    inherits: false,
+    overrides: exec.any_environment(),
+
+    // These win over the operator's, and a PATH among them is where the program is looked up.
+    settings: launch.env.map((name, value) => exec.any_env(system.any_setting(name), value)),
+  }
+
+  io.write_stdout(launches.ready_report)
+  FileInfo.forget_causes()
+  reason = exec.replace(command, options)
+  number = FileInfo.take_cause(reason)?.number
+  if shortages.behind_failed_start(reason, number) is some(shortage) { return :shortage(shortage) }
+
+  is_no_program = reason is :invalid and (number is none or number == enoexec)
+  :not_started(if is_no_program { not_a_program } else { "{reason}" })
 }
 
 // Unlike a check, a notifier may gain privileges and leave a process behind, as sendmail does.
@@ -129,7 +167,7 @@ pub fn attempt_of(run: exec.RunResult, duration: Duration, limit: Duration) -> A
     // If the runner was held up, as by a slow disk, a command may outlast its limit unnoticed.
     :exited(code) => if duration <= limit { :exited(code) } else { :timed_out }
     :killed(signal) => :killed_by_signal(signal)
-    :not_runnable => :not_started("it isn't a program")
+    :not_runnable => :not_started(not_a_program)
     :failed(reason) => :not_started("{reason}")
     :timed_out => :timed_out
     :needs_terminal => :needed_terminal

@@ -1,19 +1,22 @@
 // The event loop that runs every team's check at once.
 import children { Children }
 import exec
+import json
 import logging
 import tasks
 import ./gate { TeamRun }
+import ./launches { Launch, Progress }
 import ./orphans { Orphans }
 import ./outputs { Output }
 import ./processes
 import ./registry { OutputLimit }
 import ./results { Results }
+import ./shortages { Shortage }
 import ./verdicts { Attempt, earns_rerun }
 
 // An attempt that hasn't ended. The runner copies its output to the file. If the check wrote there
 // itself, a script's `> /dev/stderr` would truncate it.
-type Running { output: Output, started: MonotonicTime }
+type Running { output: Output, started: MonotonicTime, progress: Progress = :loading }
 
 pub data Interrupted {}
 
@@ -195,7 +198,11 @@ fn Runner.stop_checks(edit self) {
   while not @checks.is_empty() {
     @checks.wait()
     while @checks.next() is some(event) {
-      if event is :exited(index, run) { @finish_attempt(index, run) }
+      match event {
+        :output(index, bytes) => _ = @running[index].progress.follow(bytes)
+        :exited(index, run) => _ = @finish_attempt(index, run)
+        :error(_, _) | :writable(_) => {}
+      }
     }
   }
 }
@@ -205,10 +212,13 @@ fn Runner.start_attempt(edit self, index: Int) {
 
   // One check is started. It's this team's, and its events will carry this team's index.
   claim exec.start.calls.size <= 1
-  claim before processes.start_check(command, env, batch, _) {
-    command == (old @runs)[index].team.command
-      and env == (old @runs)[index].team.env
-      and batch == old @batch
+  claim before Children<Int>.send(_, key, sent) {
+    key == index and any json.encode<Launch>(launch) returned encoded {
+      sent == encoded.bytes
+        and launch.command == (old @runs)[index].team.command
+        and launch.env == (old @runs)[index].team.env
+        and launch.batch == old @batch
+    }
   }
 
   claim before Children<Int>.add(_, key, _, limit, stop) {
@@ -223,32 +233,47 @@ fn Runner.start_attempt(edit self, index: Int) {
 
   TeamRun { team, attempts, .. } = @runs[index]
   output = Output(@results.create_output(team.name, attempts.size + 1), @max_output_bytes)
+  launch = json.encode(Launch { command: team.command, env: team.env, batch: @batch })
   started = Clock.monotonic()
-  child = processes.start_check(team.command, team.env, @batch, @orphans)
+  child = processes.start_launcher(team.name) catch e {
+    if tasks.is_canceled() { fail Interrupted {} }
+    fail e
+  }
+
   @due_to_start.pop_front()
   @running[index] = Running { output, started }
   stop = exec.StopOptions { grace: processes.grace, read_after: processes.outsider_wait }
-  if not @checks.add(index, child, team.timeout_seconds, stop) {
+  if not @checks.add(index, :started(child), team.timeout_seconds, stop) {
     panic("a team's earlier attempt has ended before its next one starts")
   }
+
+  // A launcher that's gone can't be sent anything, and its end will be reported like any other.
+  _ = @checks.send(index, launch)
+  @checks.close(index)
 }
 
 fn Runner.handle(edit self, event: children.Event<Int>) {
   match event {
-    :output(index, bytes) | :error(index, bytes) => @running[index].output.add(bytes)
-    :writable(_) => panic("a check is sent no input")
-    :exited(index, run) => @finish_attempt(index, run)
+    :output(index, bytes) | :error(index, bytes) => {
+      edit attempt = @running[index]
+      attempt.output.add(attempt.progress.follow(bytes))
+    }
+    :writable(_) => panic("a launcher's one message is never refused for lack of room")
+    :exited(index, run) => if @finish_attempt(index, run) is some(shortage) { fail shortage }
   }
 }
 
-fn Runner.finish_attempt(edit self, index: Int, run: exec.RunResult) {
+// Returns the shortage, if one kept the check from starting. The run then has to stop.
+fn Runner.finish_attempt(edit self, index: Int, run: exec.RunResult) -> Shortage? {
   claim follows_plan(@runs, old @runs)
 
-  Running { output, started } =
+  Running { output, started, progress } =
     @running.swap_remove(index) else panic("an attempt ends once, after it has started")
   edit team_run = @runs[index]
   duration = Clock.monotonic() - started
   var attempt = processes.attempt_of(run, duration, team_run.team.timeout_seconds)
+  failure = progress.failure(was_stopped: run.status is :timed_out | :canceled)
+  if failure is some(cause) { attempt.ending = cause.ending(attempt.ending) }
   if @orphans.may_be_from(index, run, @checks, @running.keys()) { attempt.group = :still_running }
   attempt.output_bytes = output.saved_size()
   attempt.bytes_left_out = output.bytes_left_out()
@@ -256,6 +281,7 @@ fn Runner.finish_attempt(edit self, index: Int, run: exec.RunResult) {
   if not output.is_finished() { @unfinished_outputs.push_back(output) }
   log_attempt(team_run.team.name, team_run.attempts.size, attempt)
   if verdicts.needs_rerun(team_run.attempts, @reruns) { @due_to_start.push_back(index) }
+  if failure is some(:shortage(shortage)) { shortage } else { none }
 }
 
 fn log_attempt(team: Str, number: Int, attempt: Attempt) {

@@ -2,6 +2,7 @@
 import exec { FakeExec, FakeStreams, Orphan, Script, Scripts }
 import io
 import system { FakeDisk, FakeLog }
+import ./fake_launchers { launcher, launching }
 import ./registry { Registry, Team }
 
 with Exec, Scripts = FakeExec.new(),
@@ -14,6 +15,8 @@ const hangs = Script { steps: [:sleep(24h)], ignores_signals: true }
 fn team(name: Str, limit: Duration) -> Team {
   Team { name, owners: ["ann"], command: ["check"], timeout_seconds: limit }
 }
+
+fn install(check: Script) { Exec.register(launcher, launching(check)) }
 
 fn run_registry(registered: Registry) -> List<TeamRun> {
   planned = registered.teams.map(listed => TeamRun { team: listed })
@@ -34,19 +37,19 @@ fn run_one_team(reruns: Size) -> TeamRun {
 fn took(attempt: Attempt, time: Duration) -> Bool { time <= attempt.duration < time + 50ms }
 
 test "a hung group gets SIGTERM at its limit" {
-  Exec.register("check", Script { ..hangs, ignores_signals: false })
+  install(Script { ..hangs, ignores_signals: false })
   expect took(run_one_team(reruns: 0).attempts[0], 1m)
   expect Exec.signals[0] == :term
 }
 
 test "a group that ignores SIGTERM gets SIGKILL 2 seconds later, in every attempt" {
-  Exec.register("check", hangs)
+  install(hangs)
   expect run_one_team(reruns: 1).attempts.count(attempt => took(attempt, 1m + 2s)) == 2
   expect Exec.signals.filter(signal => signal != :cont) == [:term, :kill, :term, :kill]
 }
 
 test "a hung attempt's group is killed, and has ended, before its rerun starts" {
-  Exec.register("check", hangs)
+  install(hangs)
   run = run_one_team(reruns: 2)
   expect run.attempts.map(attempt => (attempt.ending, attempt.group))
     == List.filled(3, (:timed_out, :killed))
@@ -65,21 +68,21 @@ test "a hung attempt's group is killed, and has ended, before its rerun starts" 
 
 // A fake check can't leave a process behind, so test/leftovers.sh tries the wait itself.
 test "what an attempt leaves behind is given exactly 2 seconds" {
-  Exec.register("check", Script { code: 1 })
+  install(Script { code: 1 })
   _ = run_one_team(reruns: 1)
   expect Exec.start_settings.count(options => options.group is :tree(wait) and wait == 2s) == 2
 }
 
 test "a pass after a hang still blocks the release" {
-  Exec.register("check", Script {})
-  Exec.register_once("check", hangs)
+  install(Script {})
+  Exec.register_once(launcher, launching(hangs))
   run = run_one_team(reruns: 1)
   expect run.attempts.map(attempt => attempt.outcome()) == [:timed_out, :passed]
   expect run.blocks_release()
 }
 
 test "a group that's still running 10 seconds after SIGKILL isn't rerun" {
-  Exec.register("check", hangs)
+  install(hangs)
   for _ in 0..3 { Exec.signal.answer_next(:done) }  // SIGTERM, SIGCONT and SIGKILL do nothing.
   run = run_one_team(reruns: 2)
   expect run.attempts.map(attempt => (attempt.ending, attempt.group))
@@ -89,7 +92,7 @@ test "a group that's still running 10 seconds after SIGKILL isn't rerun" {
 }
 
 test "an attempt that got SIGKILL isn't rerun if an orphan is running, or may be" {
-  Exec.register("check", hangs)
+  install(hangs)
   Exec.adopted.answer_next(:ok([7]))
   Exec.adopted.answer_next(:ok([7]))
   Exec.adopted.answer_next(each(:ok([7, 8]), :failed(:busy)))
@@ -97,7 +100,7 @@ test "an attempt that got SIGKILL isn't rerun if an orphan is running, or may be
 }
 
 test "an orphan is found even if its parent exits while the runner looks" {
-  Exec.register("check", hangs)
+  install(hangs)
   (run, _) = tasks.all(
     () => run_one_team(reruns: 1),
     () => {
@@ -115,7 +118,7 @@ test "an orphan is found even if its parent exits while the runner looks" {
 
 test "an orphan counts against an attempt whose tracker was dying when it was first seen" {
   teams = [team("other", 10s), team("owner", 10s + each(10ms, 400ms))]
-  Exec.register("check", hangs)
+  install(hangs)
   (runs, _) = tasks.all(
     () => run_registry(Registry { reruns: 1, teams }),
     () => {
@@ -130,7 +133,7 @@ test "an orphan counts against an attempt whose tracker was dying when it was fi
 test "an orphan only counts against an attempt that had ended when it was first seen" {
   // The owner's attempt is killed after 12 seconds. The other team's end before that, or after it.
   teams = [team("owner", 10s), team("other", each(1s, 3s, 8s, 11s, 1m))]
-  Exec.register("check", hangs)
+  install(hangs)
   (runs, _) = tasks.all(
     () => run_registry(Registry { reruns: 2, teams }),
     () => {
@@ -145,7 +148,7 @@ test "an orphan only counts against an attempt that had ended when it was first 
 
 // A fake start takes a few milliseconds, so the first checks end before the last have started.
 test "a time limit is enforced while other checks are still being started" {
-  Exec.register("check", Script { steps: [:sleep(200ms)] })
+  install(Script { steps: [:sleep(200ms)] })
   teams = List.filled_by(100, index => team("t{index}", 20ms))
   runs = run_registry(Registry { reruns: 0, teams })
   expect runs.count(run => run.verdict() is :timed_out) == 100
@@ -153,7 +156,7 @@ test "a time limit is enforced while other checks are still being started" {
 }
 
 test "a long tail is written in pieces, since no check is watched during a write" {
-  Exec.register("check", Script { steps: [:stdout("x".repeat(7_000_000))] })
+  install(Script { steps: [:stdout("x".repeat(7_000_000))] })
   registered = Registry { reruns: 0, max_output_bytes: 6_000_000, teams: [team("loud", 1m)] }
   runs = run_registry(registered)
   expect runs[0].attempts[0].bytes_left_out == 1_000_000
@@ -161,7 +164,7 @@ test "a long tail is written in pieces, since no check is watched during a write
 }
 
 test "a carried team isn't run, though it has reruns left, and its outputs are still verified" {
-  Exec.register("check", Script {})
+  install(Script {})
   rejection = Attempt { ending: :exited(1), group: :exited, duration: 1s, output_bytes: 3 }
   carried = TeamRun { team: team("old", 1m), attempts: [rejection], carried_from: "first" }
   planned: List<TeamRun> = [carried, TeamRun { team: team("new", 1m) }]

@@ -1,4 +1,5 @@
 // Tells the runner's own shortage from a program that can't be run.
+import json { Json }
 import system { FsError }
 
 pub table Shortage | what: LogLine {
@@ -7,6 +8,8 @@ pub table Shortage | what: LogLine {
   memory           | "memory"
   unknown          | "memory or processes, it seems, though the system didn't say"
 }
+
+pub Shortage is Json
 
 pub Shortage is Shown {
   fn text(self) -> LogLine { "a check can't be started for lack of {@what}" }

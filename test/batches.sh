@@ -65,6 +65,10 @@ for location in folder/ folder/./outside folder/./../file linked_folder/../file;
   expect_checked
 done
 
+location=$(printf 'not \377 UTF-8')
+touch "$location"
+expect_checked
+
 for target in missing loop file/below file/ missing/../file 'say "no"' s3:lake; do
   by_every_route expect_not_found "$target"
 done

@@ -138,6 +138,19 @@ expect_exit 0
 timeout 20 sh -c 'until [ -e delivered ]; do sleep 0.05; done'
 [ "$(grep -c 'killed\|error' err)" = 0 ]
 
+step='a program that cannot be run has crashed, with the reason and no output'
+echo 'exit 0' > plain
+echo 'exit 0' > script
+chmod +x script
+for case in './missing:no such file or folder' './plain:access is denied' \
+  "./script:it isn't a program" "true\\\\u0000:it isn't a program"; do
+  register 30 < /dev/null
+  sed -i "s|\"sh\", \"check.sh\"|\"${case%:*}\"|" teams.json
+  expect_exit 1
+  grep -qF "\"reason\": \"couldn't start: ${case#*:}\"" results/verdict.json
+  [ ! -s results/ads.1.log ]
+done
+
 step='a check gets no input'
 echo 'cat' | register 30
 echo 'for the runner' | expect_exit 0
