@@ -7,5 +7,5 @@ limits src/main.stet
   may edit $--out
   may run anything
   only src/digests may use system.Path.any_links
-  only src/processes may use exec.any_program
+  only src/processes may use exec.any_program, exec.replace
   only src/processes may use exec.any_env, system.any_setting

@@ -75,6 +75,9 @@ pub fn is_launcher() -> Bool {
 
 // This is the whole of a launcher's run.
 pub fn run_launcher() -> u8 {
+  // Its own exit can't be taken for a pass or a rejection.
+  claim result > 1
+
   {
     launch = json.decode_strict<Launch>(io.read_stdin())
     io.write_stdout(launches.failure_report(turn_into_check(launch)))
