@@ -43,7 +43,7 @@ fn hash_stats(batch: Path, skipped: io.Stat) -> [u8; 32] {
 
 // The prefix tells a folder from a file that holds the same bytes as its listing.
 fn hash_contents(batch: Path, skipped: io.Stat) -> Text {
-  if look_up(batch, "").kind is :file { return "file:{codec.hex(hash_file(batch))}" }
+  if stat_file_or_folder(batch, "").kind is :file { return "file:{codec.hex(hash_file(batch))}" }
 
   // No name has a zero byte, and every hash has the same size, so no two listings run together.
   var listing = Sha256.new(), above = List<io.Stat>()
@@ -63,7 +63,7 @@ fn each_file(
   edit above: List<io.Stat>,
   visit: fn(Str, Path, io.Stat) fails io.Error,
 ) {
-  found = look_up(path, name)
+  found = stat_file_or_folder(path, name)
   if found.kind is :file { return visit(name, path, found) }
   if found.is_same_file(skipped) { return }
   if above.any(folder => folder.is_same_file(found)) { fail io.error(path, :invalid) }
@@ -79,7 +79,7 @@ fn each_file(
 
 // Nothing but a file or a folder is ever opened, since that could block, or disturb a pipe's
 // writer.
-fn look_up(path: Path, name: Str) -> io.Stat {
+fn stat_file_or_folder(path: Path, name: Str) -> io.Stat {
   claim if succeeds { result.kind is :file | :folder }
 
   stop_if_canceled(path)

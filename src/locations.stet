@@ -17,6 +17,10 @@ fn names_stream(location: Str) -> Bool {
     or location.starts_with("/proc/thread-self/fd/")
 }
 
+// A location's text counts as data, which may fill just one name of a path. Its Setting is known to
+// be the operator's choice, so that may have slashes and `..`, and lead anywhere.
+pub fn as_path(given: Location) -> Path { "{given.setting()}" }
+
 pub fn is_url(location: Str) -> Bool { location.contains(":/") }
 
 pub type Unusable = not_found(location: Text, reason: FsError) | special_file(location: Text)
@@ -33,8 +37,8 @@ pub Unusable is Shown {
 // A check might pass a batch that's missing. Checks that share a pipe or a device each get a part
 // of it, or nothing, and might pass that too. Only they can judge a URL, so this returns none for
 // one that names nothing here.
-pub fn look_up(location: Str, path: Path) -> Path? {
-  found = find(path) catch e {
+pub fn find_on_this_machine(location: Str, path: Path) -> Path? {
+  found = stat_existing(path) catch e {
     if is_url(location) { return none }
     fail Unusable.not_found(location, e.reason)
   }
@@ -43,7 +47,7 @@ pub fn look_up(location: Str, path: Path) -> Path? {
   path
 }
 
-fn find(path: Path) -> io.Stat { io.stat(path) else fail io.error(path, :missing) }
+fn stat_existing(path: Path) -> io.Stat { io.stat(path) else fail io.error(path, :missing) }
 
 // Whether it has a `=` with no `/` before it.
 pub spec fn looks_like_assignment(word: Str) -> Bool {

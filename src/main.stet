@@ -271,7 +271,7 @@ fn main() -> u8 {
   }
 
   batch = Batch { location: locations.as_operand(options.batch.text()), id: options.batch_id }
-  path = locations.look_up(batch.location, "{options.batch.setting()}") catch e {
+  path = locations.find_on_this_machine(batch.location, locations.as_path(options.batch)) catch e {
     return io.report(exit_not_started, "consumer-gate: can't use the batch: {e}")
   }
 
