@@ -3,7 +3,7 @@ import cli
 import io
 import logging
 import tasks
-import ./batches { Batch }
+import ./batches { Batch, Identity }
 import ./gate { TeamRun }
 import ./plans
 import ./registry { Team }
@@ -38,8 +38,7 @@ pub fn EarlierResults.open(
   if io.is_within(out, given.path()) { fail OutIsInside {} }
 
   saved = saved_runs.parse(folder.read("verdict.json"))
-  if_unchanged = Batch { ..batch, digest: saved.batch.digest }
-  planned = plans.plan(teams, if_unchanged, saved, given.text())
+  planned = plans.preview(teams, batch, saved, given.text())
   earlier = EarlierResults { name: given.text(), folder, saved }
   for run in planned {
     for (name, size) in run.outputs() { _ = earlier.open_output(name, size) }
@@ -52,7 +51,7 @@ pub fn EarlierResults.open(
 pub fn EarlierResults.carry_over(
   self,
   teams: [Team],
-  batch: Batch,
+  batch: Identity,
   results: Results,
 ) -> List<TeamRun> {
   planned = plans.plan(teams, batch, @saved, @name)

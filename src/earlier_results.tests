@@ -3,7 +3,7 @@ import ./verdicts { Attempt }
 
 with Fs, Disk, FileInfo, FileControl = FakeDisk.new(), Log = FakeLog.new()
 
-const batch = Batch { location: "batch", id: "v1" }
+const batch = Identity { location: "batch", id: "v1" }
 const ads = Team { name: "ads", owners: ["ann"], command: ["check"], timeout_seconds: 1m }
 
 // The run has one flaky team, whose two attempts each printed `output`.

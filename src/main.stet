@@ -6,7 +6,7 @@ import exec
 import io
 import sockets
 import tasks
-import ./batches { Baseline, Batch, BatchId }
+import ./batches { Batch, BatchId }
 import ./digests
 import ./earlier_results { EarlierResults }
 import ./gate { TeamRun }
@@ -55,10 +55,11 @@ const exit_unfinished: u8 = 3
 fn judge_batch(
   registered: Registry,
   batch: Batch,
-  baseline: Baseline?,
   earlier: EarlierResults?,
   results: Results,
 ) -> u8 {
+  proved require batch.contents is not :not_yet_read(_)
+
   // The exit code only says to release a batch once that's been decided, and the verdict is saved.
   claim if succeeds and result == 0 {
     (any Report.new(_, _) returned made { made.decision is :release })
@@ -85,8 +86,8 @@ fn judge_batch(
       run.team == registered.teams[index]
         and if run.is_carried() {
           earlier is some(resumed)
-            and resumed.saved.batch == batch
-            and batch.is_identified()
+            and resumed.saved.batch == batch.identity()
+            and batch.identity().is_known()
             and plans.is_planned_from(run, resumed.saved.runs)
         }
     }
@@ -104,16 +105,18 @@ fn judge_batch(
 
   // What's saved is the report of this run.
   claim before Results.save_verdict(_, saved) {
-    any runner.run_checks(_, _, _, _, _) returned runs { saved == Report(batch, runs).to_json() }
+    any runner.run_checks(_, _, _, _, _) returned runs {
+      saved == Report(batch.identity(), runs).to_json()
+    }
   }
 
   // What's released is what was checked: it's been read again since, and was found the same.
   claim before Results.save_verdict(_, _) {
     after runner.run_checks(_, _, _, _, _) returned runs {
       gate.decide(runs) is :hold
-        or if baseline is some(first) and first.reading is not :unreadable {
-          first.reading is :whole(_) and any digests.read_batch(path, _) returned again {
-            path == first.path and again == first.reading
+        or if batch.contents is :was_read(path, first) and first is not :unreadable {
+          first is :whole(_) and any digests.read_batch(read_at, _) returned again {
+            read_at == path and again == first
           }
         }
     }
@@ -128,7 +131,7 @@ fn judge_batch(
   claim before notices.report_flaky_checks(_, _, _) { Results.save_verdict returned _ }
 
   planned = if earlier is some(resumed) {
-    resumed.carry_over(registered.teams, batch, results)
+    resumed.carry_over(registered.teams, batch.identity(), results)
   } else {
     registered.teams.map(team => TeamRun { team })
   }
@@ -149,8 +152,8 @@ fn judge_batch(
     if run.is_carried() { run == hashed[index] }
   }
 
-  report = Report(batch, runs)
-  if report.decision is :release and baseline is some(first) { first.confirm() }
+  report = Report(batch.identity(), runs)
+  if report.decision is :release { batch.confirm_unchanged(results.stat) }
   results.save_verdict(report.to_json())
   notices.report_flaky_checks(report, registered.notify, results.path)
   log_queue.flush()  // The summary comes last, if both streams go to one place.
@@ -185,21 +188,19 @@ fn with_env_hashes(planned: [TeamRun]) -> List<TeamRun> {
 fn judge_until_signal(
   registered: Registry,
   batch: Batch,
-  path: Path?,
   earlier: EarlierResults?,
   results: Results,
 ) -> u8 {
+  claim if result == 0 { judge_batch returned 0 }
+
   // The batch is judged as it is now, and not as an earlier run found it.
-  claim before judge_batch(_, judged, baseline, _, _) {
-    any Batch.identified(given, place, _) returned found {
-      given == batch and place == path and found == (judged, baseline)
-    }
+  claim before judge_batch(_, judged, _, _) {
+    any Batch.with_contents_read(given, _) returned found { given == batch and found == judged }
   }
 
   (exit_code, received) = sockets.until_signal([:int, :term, :hup], time_to_stop, () => {
     code = {
-      (identified, baseline) = batch.identified(path, results.stat)
-      judge_batch(registered, identified, baseline, earlier, results)
+      judge_batch(registered, batch.with_contents_read(results.stat), earlier, results)
     } catch e {
       match e {
         plans.Refusal(_) | earlier_results.LostOutput(_) =>
@@ -248,15 +249,17 @@ fn main() -> u8 {
   claim before exec.replace(_, _) { processes.is_launcher returned true }
 
   // No check is given a location that it could take for an option, or a path for an assignment.
-  claim before judge_batch(_, batch, _, _, _) { not batch.location.starts_with("-") }
-  claim before judge_batch(_, batch, _, _, _) {
+  claim before judge_batch(_, batch, _, _) { not batch.location.starts_with("-") }
+  claim before judge_batch(_, batch, _, _) {
     batch.location.contains(":/") or not locations.looks_like_assignment(batch.location)
   }
 
   // Unless it's a URL, a batch is only judged once it was seen to be a file or a folder.
-  claim before judge_until_signal(_, batch, path, _, _) {
+  claim before judge_until_signal(_, batch, _, _) {
     batch.location.contains(":/") or any io.stat(looked_up) returned found {
-      looked_up == path and found is some(stat) and stat.kind is :file | :folder
+      found is some(stat)
+        and stat.kind is :file | :folder
+        and (batch.contents is :named(_) or batch.contents == :not_yet_read(looked_up))
     }
   }
 
@@ -270,8 +273,7 @@ fn main() -> u8 {
     return io.report(exit_not_started, "consumer-gate: can't use the registry: {e}")
   }
 
-  batch = Batch { location: locations.as_operand(options.batch.text()), id: options.batch_id }
-  path = locations.find_on_this_machine(batch.location, locations.as_path(options.batch)) catch e {
+  batch = Batch.find(options.batch, options.batch_id) catch e {
     return io.report(exit_not_started, "consumer-gate: can't use the batch: {e}")
   }
 
@@ -285,12 +287,15 @@ fn main() -> u8 {
     return io.report(exit_not_started, "consumer-gate: can't use the output folder: {e}")
   }
 
-  with LogQueue = log_queue.Lines.new() {
+  exit_code = with LogQueue = log_queue.Lines.new() {
     with Log = QueuedLog {} {
       tasks.cancel_when(
-        () => judge_until_signal(registered, batch, path, earlier, results),
+        () => judge_until_signal(registered, batch, earlier, results),
         log_queue.write_lines,
       )
     }
   }
+
+  prove if exit_code == 0 { judge_batch returned 0 }
+  exit_code
 }

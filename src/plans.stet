@@ -1,5 +1,5 @@
 // Decides which teams run, and which keep their verdict from an earlier run.
-import ./batches { Batch, Difference }
+import ./batches { Batch, Difference, Identity }
 import ./gate { TeamRun }
 import ./registry { Team }
 import ./saved_runs { SavedRun }
@@ -28,25 +28,36 @@ pub spec fn earns_carrying(team: Team, before: TeamRun) -> Bool {
 
 // Returns today's teams in order. Those that are carried have their attempts, and the others none.
 // `folder` is the earlier run's, as it was given.
-pub fn plan(teams: [Team], batch: Batch, earlier: SavedRun, folder: Str) -> List<TeamRun> {
-  claim if succeeds { batch == earlier.batch and batch.is_identified() }
+pub fn plan(teams: [Team], batch: Identity, earlier: SavedRun, folder: Str) -> List<TeamRun> {
+  claim if succeeds { batch == earlier.batch and batch.is_known() }
   claim if succeeds {
     result.size == teams.size and every index, run in result {
       run.team == teams[index] and is_planned_from(run, earlier.runs)
     }
   }
 
-  claim if fails and batch == earlier.batch and batch.is_identified() {
+  claim if fails and batch == earlier.batch and batch.is_known() {
     any run in earlier.runs {
       any attempt in run.attempts { attempt.group is :still_running }
     }
   }
 
   if batch.difference_from(earlier.batch) is some(found) { fail Refusal.other_batch(found) }
+  plan_teams(teams, earlier.runs, folder)
+}
 
+// What `plan` will return if the contents turn out to be the same. It's for refusing a resume
+// before they're read, so no team may be carried on its word.
+pub fn preview(teams: [Team], batch: Batch, earlier: SavedRun, folder: Str) -> List<TeamRun> {
+  difference = earlier.batch.difference_in_name(batch.location, batch.id())
+  if difference is some(found) { fail Refusal.other_batch(found) }
+  plan_teams(teams, earlier.runs, folder)
+}
+
+fn plan_teams(teams: [Team], earlier: [TeamRun], folder: Str) -> List<TeamRun> {
   var planned = List<TeamRun>()
   for team in teams {
-    before = earlier.runs.first_where(run => run.team.name == team.name)
+    before = earlier.first_where(run => run.team.name == team.name)
     planned.push(if before is some(run) { plan_team(team, run, folder) } else { TeamRun { team } })
   }
 

@@ -1,7 +1,7 @@
 import ./variables { Variables }
 import ./verdicts { Attempt, Ending, Group }
 
-const batch = Batch { location: "batch", digest: "file:00" }
+const batch = Identity { location: "batch", digest: "file:00" }
 const ads = Team { name: "ads", owners: ["ann"], command: ["check"], timeout_seconds: 1m }
 
 fn ran(team: Team, endings: [Ending], group: Group = :exited) -> TeamRun {
@@ -69,15 +69,15 @@ test "a group that's still running only stops a resume if its team would run" {
 }
 
 test "another batch is refused, with what differs" {
-  named = Batch { location: "batch", id: "v1" }
-  unread = Batch { location: "batch" }
-  (earlier, today, difference): (Batch, Batch, Difference) = each(
-    (batch, Batch { ..batch, location: "./batch" }, :location),
-    (named, Batch { ..named, location: "other" }, :location),
-    (named, Batch { ..named, id: "v2" }, :id),
+  named = Identity { location: "batch", id: "v1" }
+  unread = Identity { location: "batch" }
+  (earlier, today, difference): (Identity, Identity, Difference) = each(
+    (batch, Identity { ..batch, location: "./batch" }, :location),
+    (named, Identity { ..named, location: "other" }, :location),
+    (named, Identity { ..named, id: "v2" }, :id),
     (named, batch, :id),
     (batch, named, :id),
-    (batch, Batch { ..batch, digest: "file:01" }, :contents),
+    (batch, Identity { ..batch, digest: "file:01" }, :contents),
     (batch, unread, :unreadable),
     (unread, unread, :unreadable),
   )
@@ -87,4 +87,16 @@ test "another batch is refused, with what differs" {
     SavedRun { batch: earlier, runs: [] },
     "first",
   ) fails Refusal.other_batch(difference)
+}
+
+test "a preview only compares what's known before the batch is read" {
+  earlier = SavedRun { batch, runs: [ran(ads, [:exited(0)])] }
+  unread = Batch { location: "batch", contents: :not_yet_read("batch") }
+  expect preview([ads], unread, earlier, "first") == plan([ads], batch, earlier, "first")
+
+  (other, difference): (Batch, Difference) = each(
+    (Batch { ..unread, location: "./batch" }, :location),
+    (Batch { ..unread, contents: :named("v1") }, :id),
+  )
+  expect preview([ads], other, earlier, "first") fails Refusal.other_batch(difference)
 }

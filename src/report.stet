@@ -2,7 +2,7 @@
 import json { Json }
 import time
 import unicode
-import ./batches { Batch, BatchId }
+import ./batches { BatchId, Identity }
 import ./gate { Decision, TeamRun }
 import ./registry { CommandLine, Owners, Team, TeamName, TimeLimit }
 import ./results { output_name }
@@ -49,7 +49,7 @@ pub data AttemptReport is Json {
   bytes_left_out: Int,
 }
 
-pub fn Report.new(batch: Batch, runs: [TeamRun]) -> Report {
+pub fn Report.new(batch: Identity, runs: [TeamRun]) -> Report {
   claim result.batch == batch.location
     and result.batch_id == batch.id
     and result.batch_digest == batch.digest

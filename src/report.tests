@@ -16,7 +16,7 @@ test "the saved verdict has each attempt, and names its output" {
     ],
   }
 
-  expect Report(Batch { location: "batch-7", id: "v1" }, [run]).to_json() == """
+  expect Report(Identity { location: "batch-7", id: "v1" }, [run]).to_json() == """
     \{
       "batch": "batch-7",
       "batch_id": "v1",
@@ -79,7 +79,7 @@ test "a carried team's line ends with one space and the word, however long the o
     },
   ]
 
-  expect Report(Batch { location: "batch" }, runs).summary() == """
+  expect Report(Identity { location: "batch" }, runs).summary() == """
     billing  required  passed  (passed) carried
     ads      required  flaky   (rejected, passed)
     release

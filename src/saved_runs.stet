@@ -1,12 +1,12 @@
 // Reads a run back from its verdict.json.
 import json { Json }
-import ./batches { Batch, BatchId }
+import ./batches { BatchId, Identity }
 import ./gate { TeamRun }
 import ./registry { Team }
 import ./report { Report, TeamReport }
 import ./verdicts { Attempt, Ending }
 
-pub data SavedRun { batch: Batch, runs: List<TeamRun> }
+pub data SavedRun { batch: Identity, runs: List<TeamRun> }
 
 pub type Unusable = malformed(json.Error) | unidentified | wrong_verdict(team: Text) | inconsistent
 
@@ -34,14 +34,14 @@ pub fn parse(source: [u8]) -> SavedRun {
     }
   }
 
-  claim if succeeds { result.batch.is_identified() }
+  claim if succeeds { result.batch.is_known() }
   claim if succeeds {
     every run in result.runs { run.attempts.size > 0 }
   }
 
   heading = json.decode<Heading>(source) catch e { fail Unusable.malformed(e) }
-  batch = Batch { location: heading.batch, id: heading.batch_id, digest: heading.batch_digest }
-  if not batch.is_identified() { fail Unusable.unidentified }
+  batch = Identity { location: heading.batch, id: heading.batch_id, digest: heading.batch_digest }
+  if not batch.is_known() { fail Unusable.unidentified }
 
   saved = json.decode_strict<Report>(source) catch e { fail Unusable.malformed(e) }
   var runs = List<TeamRun>()

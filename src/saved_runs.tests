@@ -1,7 +1,7 @@
 import ./registry { CommandLine, TimeLimit }
 import ./verdicts { Verdict }
 
-const batch = Batch { location: "batch", digest: "file:00" }
+const batch = Identity { location: "batch", digest: "file:00" }
 
 fn run_with(name: Str, codes: [Int]) -> TeamRun {
   TeamRun {
@@ -15,7 +15,7 @@ fn held_run() -> Text {
 }
 
 test "whatever was saved is read back, unless it doesn't identify its batch" (
-  given: Batch,
+  given: Identity,
   command: CommandLine,
   timeout_seconds: TimeLimit,
   required: Bool,
