@@ -7,5 +7,6 @@ limits src/main.stet
   may edit $--out
   may run anything
   only src/digests may use system.Path.any_links
-  only src/processes may use exec.any_program, exec.replace
-  only src/processes may use exec.any_env, system.any_setting
+  only src/commands may use exec.any_program
+  only src/launcher, src/launches, src/notices may use src/commands.with_arguments
+  only src/launcher may use exec.replace, exec.any_env, system.any_setting

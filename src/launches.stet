@@ -1,41 +1,58 @@
-// What the runner and a launcher tell each other.
-//
-// A team's program can take any time to find and open, as on a network mount. Stet can't kill a
-// child that's still starting, and blocks every task for a second if it tries. So the runner only
-// starts a copy of itself, the launcher, which is quick. That reads a `Launch` from its input, and
-// turns into the check. Any delay is then inside the attempt's group, and under its time limit.
-import json { Json }
-import ./registry { CommandLine }
+// The runner's side of a check's start: it starts a launcher, and follows what that reports.
+import exec
+import unix
+import ./commands
+import ./launcher { Failure }
+import ./registry { TeamName }
 import ./shortages { Shortage }
-import ./variables { Variables }
-import ./verdicts { Ending }
 
-pub data Launch is Json { command: CommandLine, env: Variables, batch: Text }
+// How long a group has to clean up, between SIGTERM and SIGKILL.
+const grace = 2s
 
-pub type Failure = shortage(Shortage) | not_started(reason: Text)
+// How long the processes that a check leaves behind have to finish, once it has exited. One of them
+// may be a filter, such as tee, that still holds the check's last lines.
+const leftover_wait = 2s
 
-pub Failure is Json
+// How long a check's output is still read once its whole group has ended. Only an outsider can have
+// it open by then, and that mustn't make the check time out.
+const outsider_wait = 200ms
 
-// How the attempt is recorded, given how its launcher was seen to end.
-pub fn Failure.ending(self, seen: Ending) -> Ending {
-  // The launcher's exit code is never taken for the check's, and a shortage is never a crash.
-  claim result is not :exited(_)
-  claim if self is :shortage(_) { result is :interrupted }
+// How a launcher's group is stopped, before or after it has turned into the check.
+pub const stop_options = exec.StopOptions { grace, read_after: outsider_wait }
 
-  match self {
-    :shortage(_) => :interrupted
-    :not_started(reason) => if seen is :timed_out { :timed_out } else { :not_started(reason) }
+// The team's name is only there for whoever lists the processes. Nothing else of the team's is
+// involved, so any failure is the runner's own.
+pub fn start(team: TeamName) -> exec.Child {
+  claim before exec.start(_, options) { options.group is :tree(wait) and wait == 2s }
+  claim before exec.start(_, options) { options.env.size == 0 and options.settings.size == 0 }
+
+  options = exec.Start {
+    argv0: launcher.process_name,
+    input: :pipe,
+    output: :pipe,
+    error: :same_as_output,
+
+    // A tree is a new process group that only counts as ended once every descendant is gone, even
+    // one that left the group. A plain group would let a rerun start beside such a process. So the
+    // wait for leftovers counts against the time limit, and what they print is still read.
+    group: :tree(leftover_wait),
+
+    // The command gets the operator's variables, but can't gain privileges, as with sudo, since it
+    // might then be impossible to kill.
+    inherits: false,
+    overrides: exec.any_environment(),
+  }
+
+  FileInfo.forget_causes()
+  match take exec.start(commands.with_arguments(["/proc/self/exe"], [team]), options) {
+    :started(child) => child
+    :not_runnable => fail Shortage.unknown
+    :failed(reason) => {
+      cause = FileInfo.take_cause(reason)
+      fail shortages.behind_failed_start(reason, cause?.number) else Shortage.unknown
+    }
   }
 }
-
-// A launcher reports on the check's own output, since another pipe would take a sixth descriptor.
-// It prints this first. Each report is one short write, so it's read in one piece.
-pub const ready_report = "\0launching\0"
-
-const failure_prefix = "\0can't launch\0"
-
-// This follows if the launcher can't turn into the check.
-pub fn failure_report(failure: Failure) -> Text { failure_prefix + json.encode(failure) }
 
 // How far a launcher has got, judging by what it has printed.
 pub type Progress = loading | ready | running | failed(Failure)
@@ -45,19 +62,15 @@ pub fn Progress.follow(edit self, piece: [u8]) -> [u8] {
   var rest = piece
   if self is :loading {
     // Anything before the report is from Stet's runtime.
-    rest = rest.cut_bytes(ready_report).1 else return []
+    rest = rest.cut_bytes(launcher.ready_report).1 else return []
     self = :ready
   }
 
   if self is :ready and not rest.is_empty() {
-    self = if parse_failure(rest) is some(failure) { :failed(failure) } else { :running }
+    self = if launcher.parse_failure(rest) is some(failure) { :failed(failure) } else { :running }
   }
 
   if self is :running { rest } else { [] }
-}
-
-fn parse_failure(report: [u8]) -> Failure? {
-  json.try_decode<Failure>(try (try report.strip_prefix(failure_prefix)).utf8())
 }
 
 // Why an attempt that has ended never got as far as its check, unless it was stopped first.

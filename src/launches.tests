@@ -1,3 +1,5 @@
+import ./launcher { failure_report, ready_report }
+
 fn follow_all(pieces: [Text]) -> (Progress, Text) {
   var progress = Progress.loading, printed = ""
   for piece in pieces { printed.add(progress.follow(piece).utf8_lossy()) }

@@ -10,11 +10,11 @@ import ./batches { Batch, BatchId }
 import ./digests
 import ./earlier_results { EarlierResults }
 import ./gate { TeamRun }
+import ./launcher
 import ./locations { Location }
 import ./log_queue { LogQueue, QueuedLog }
 import ./notices
 import ./plans
-import ./processes
 import ./registry { Registry }
 import ./report { Report }
 import ./results { Results }
@@ -246,7 +246,7 @@ fn main() -> u8 {
   claim before cli.read<Options>(_, _, _, _, prints_help) { not prints_help }
 
   // Only a launcher turns into another program, whose exit code then isn't the runner's.
-  claim before exec.replace(_, _) { processes.is_launcher returned true }
+  claim before exec.replace(_, _) { launcher.is_this_process returned true }
 
   // No check is given a location that it could take for an option, or a path for an assignment.
   claim before judge_batch(_, batch, _, _) { not batch.location.starts_with("-") }
@@ -263,7 +263,7 @@ fn main() -> u8 {
     }
   }
 
-  if processes.is_launcher() { return processes.run_launcher() }
+  if launcher.is_this_process() { return launcher.run() }
 
   options = cli.read<Options>("consumer-gate", reject_repeats: true, prints_help: false) catch e {
     return report_usage(e)

@@ -10,8 +10,8 @@ import server/scenarios {
   CommandResult, power_loss, read_file, remove_file, run_command, set_disk_fault, start_command,
   write_file, read_file_bytes, main_host,
 }
-import ./fake_launchers { failing, launch_in, launcher, launching }
-import ./launches { Launch }
+import ./fake_launchers { failing, launch_in, launcher_path, launching }
+import ./launcher { Launch }
 import ./registry { Team }
 import ./variables { Name, Value }
 
@@ -28,15 +28,17 @@ fn team(name: Str, required: Bool = true, limit: Duration = 1m) -> Team {
 }
 
 // Sets what a team's check does.
-fn install(name: Str, check: Script) { Exec.register(launcher, launching(check), [name]) }
+fn install(name: Str, check: Script) { Exec.register(launcher_path, launching(check), [name]) }
 
-fn install_once(name: Str, check: Script) { Exec.register_once(launcher, launching(check), [name]) }
+fn install_once(name: Str, check: Script) {
+  Exec.register_once(launcher_path, launching(check), [name])
+}
 
 // What each of a team's launchers was asked to run.
 fn launches_of(name: Str) -> List<Launch> {
   var found = List<Launch>()
   for index, words in Exec.calls {
-    if words == [launcher, name] { found.push(launch_in(Exec.stdin_of(index))) }
+    if words == [launcher_path, name] { found.push(launch_in(Exec.stdin_of(index))) }
   }
 
   found
@@ -44,7 +46,7 @@ fn launches_of(name: Str) -> List<Launch> {
 
 // Counts a team's attempts, or the runs of a notify command.
 fn starts(name: Str) -> Int {
-  Exec.calls.count(words => words == [launcher, name] or words[0] == name)
+  Exec.calls.count(words => words == [launcher_path, name] or words[0] == name)
 }
 
 fn with_registry(registered: Registry, scene: fn()) {
@@ -74,7 +76,7 @@ test "a rejection, a crash, a hang or a missing program holds the batch" with sc
     install("b", rejects)
     install("c", crashes)
     install("d", hangs)
-    Exec.register(launcher, failing(:not_started("no such file or folder")), ["e"])
+    Exec.register(launcher_path, failing(:not_started("no such file or folder")), ["e"])
     run = run_command(arguments)
     expect run.exit_code == 1
     expect run.stdout == """
@@ -507,14 +509,16 @@ test "a signal kills every group, and leaves no verdict" with scenarios {
 
 test "a signal while the checks are being started starts no more of them" with scenarios {
   with_teams(List.filled_by(60, index => team("t{index}")), () => {
-    Exec.register(launcher, launching(hangs))
+    Exec.register(launcher_path, launching(hangs))
     process = start_command(arguments)
     scenarios.wait(30ms)
-    started = Exec.calls.count(words => words[0] == launcher)
+    started = Exec.calls.count(words => words[0] == launcher_path)
     expect 0 < started < 50
     process.signal(:term)
     expect process.wait_for_exit(3s) == 143
-    expect Exec.calls.count(words => words[0] == launcher) <= started + 1  // One may be under way.
+
+    // One may be under way.
+    expect Exec.calls.count(words => words[0] == launcher_path) <= started + 1
     expect read_file("out/verdict.json") is none
   })
 }
@@ -567,7 +571,7 @@ test "a launcher that runs short or dies stops the run, and blames nobody" with 
   )
   with_registry(Registry { reruns: 1, teams: ["a", "b", "c"].map(name => team(name)) }, () => {
     install("a", hangs)
-    for name in ["b", "c"] { Exec.register(launcher, script, [name]) }
+    for name in ["b", "c"] { Exec.register(launcher_path, script, [name]) }
     run = run_command(arguments)
     expect run.exit_code == 3 and run.stderr.contains(named) and starts("b") == 1
     expect run.stderr.count("outcome=") == run.stderr.count("outcome=interrupted")
@@ -582,12 +586,12 @@ test "the time to start counts against a team's own limit, and no other's" with 
   steps: List<ScriptStep> = [
     :read_to_end,
     :sleep(before),
-    :stdout(launches.ready_report),
+    :stdout(launcher.ready_report),
     :sleep(after + 10s),
   ]
   teams = [team("slow", required: false), team("quick", limit: 11s)]
   with_registry(Registry { reruns: 1, teams }, () => {
-    Exec.register(launcher, Script { steps }, ["slow"])
+    Exec.register(launcher_path, Script { steps }, ["slow"])
     install("quick", passes)
     expect run_command(arguments).stdout == """
       slow   optional  timed_out  (timed_out, timed_out)

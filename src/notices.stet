@@ -2,10 +2,12 @@
 import exec
 import logging
 import tasks
+import ./commands
+import ./endings
 import ./log_queue
-import ./processes
 import ./registry { CommandLine }
 import ./report { Report, TeamReport }
+import ./verdicts { Attempt }
 
 // A notify command that hangs mustn't keep the batch waiting for long.
 const time_limit = 1m
@@ -28,12 +30,26 @@ fn send_notice(command: CommandLine, team: TeamReport, results_folder: Path) {
   log_queue.flush()
 
   arguments: List<Text> = [team.name, exec.path_argument(results_folder)]
-  attempt = processes.run_notifier(command, arguments + team.owners, time_limit)
-  processes.log_group(attempt.group, [("team", "{team.name}"), ("command", "notify")])
+  attempt = run_notifier(command, arguments + team.owners)
+  endings.log_group(attempt.group, [("team", "{team.name}"), ("command", "notify")])
   if attempt.outcome() is not :passed {
     logging.error("the owners of a flaky check weren't told", [
       ("team", "{team.name}"),
       ("reason", "{attempt.ending}"),
     ])
   }
+}
+
+// Unlike a check, a notifier may gain privileges and leave a process behind, as sendmail does.
+fn run_notifier(command: CommandLine, arguments: [Text]) -> Attempt {
+  // It's given no team's variables.
+  claim before exec.run(_, options, _, _, _, _) {
+    options.env.size == 0 and options.settings.size == 0
+  }
+
+  options = exec.Start { output: :discard, error: :inherit, group: :tree_until_exit }
+  program = commands.with_arguments(command, arguments)
+  started = Clock.monotonic()
+  run = exec.run(program, options, time_limit) catch e { e.result }
+  endings.attempt_of(run, Clock.monotonic() - started, time_limit)
 }

@@ -4,11 +4,12 @@ import exec
 import json
 import logging
 import tasks
+import ./endings
 import ./gate { TeamRun }
-import ./launches { Launch, Progress }
+import ./launcher { Launch }
+import ./launches { Progress }
 import ./orphans { Orphans }
 import ./outputs { Output }
-import ./processes
 import ./registry { OutputLimit }
 import ./results { Results }
 import ./shortages { Shortage }
@@ -235,15 +236,14 @@ fn Runner.start_attempt(edit self, index: Int) {
   output = Output(@results.create_output(team.name, attempts.size + 1), @max_output_bytes)
   launch = json.encode(Launch { command: team.command, env: team.env, batch: @batch })
   started = Clock.monotonic()
-  child = processes.start_launcher(team.name) catch e {
+  child = launches.start(team.name) catch e {
     if tasks.is_canceled() { fail Interrupted {} }
     fail e
   }
 
   @due_to_start.pop_front()
   @running[index] = Running { output, started }
-  stop = exec.StopOptions { grace: processes.grace, read_after: processes.outsider_wait }
-  if not @checks.add(index, :started(child), team.timeout_seconds, stop) {
+  if not @checks.add(index, :started(child), team.timeout_seconds, launches.stop_options) {
     panic("a team's earlier attempt has ended before its next one starts")
   }
 
@@ -271,7 +271,7 @@ fn Runner.finish_attempt(edit self, index: Int, run: exec.RunResult) -> Shortage
     @running.swap_remove(index) else panic("an attempt ends once, after it has started")
   edit team_run = @runs[index]
   duration = Clock.monotonic() - started
-  var attempt = processes.attempt_of(run, duration, team_run.team.timeout_seconds)
+  var attempt = endings.attempt_of(run, duration, team_run.team.timeout_seconds)
   failure = progress.failure(was_stopped: run.status is :timed_out | :canceled)
   if failure is some(cause) { attempt.ending = cause.ending(attempt.ending) }
   if @orphans.may_be_from(index, run, @checks, @running.keys()) { attempt.group = :still_running }
@@ -286,7 +286,7 @@ fn Runner.finish_attempt(edit self, index: Int, run: exec.RunResult) -> Shortage
 
 fn log_attempt(team: Str, number: Int, attempt: Attempt) {
   which: List<(LogLine, LogLine)> = [("team", "{team}"), ("attempt", "{number}")]
-  processes.log_group(attempt.group, which)
+  endings.log_group(attempt.group, which)
   if attempt.bytes_left_out > 0 {
     logging.log(:warn, "an output was cut", which, [("bytes_left_out", attempt.bytes_left_out)])
   }

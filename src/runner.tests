@@ -2,7 +2,7 @@
 import exec { FakeExec, FakeStreams, Orphan, Script, Scripts }
 import io
 import system { FakeDisk, FakeLog }
-import ./fake_launchers { launcher, launching }
+import ./fake_launchers { launcher_path, launching }
 import ./registry { Registry, Team }
 
 with Exec, Scripts = FakeExec.new(),
@@ -16,7 +16,7 @@ fn team(name: Str, limit: Duration) -> Team {
   Team { name, owners: ["ann"], command: ["check"], timeout_seconds: limit }
 }
 
-fn install(check: Script) { Exec.register(launcher, launching(check)) }
+fn install(check: Script) { Exec.register(launcher_path, launching(check)) }
 
 fn run_registry(registered: Registry) -> List<TeamRun> {
   planned = registered.teams.map(listed => TeamRun { team: listed })
@@ -75,7 +75,7 @@ test "what an attempt leaves behind is given exactly 2 seconds" {
 
 test "a pass after a hang still blocks the release" {
   install(Script {})
-  Exec.register_once(launcher, launching(hangs))
+  Exec.register_once(launcher_path, launching(hangs))
   run = run_one_team(reruns: 1)
   expect run.attempts.map(attempt => attempt.outcome()) == [:timed_out, :passed]
   expect run.blocks_release()
