@@ -2,22 +2,43 @@
 import exec
 import logging
 import ./commands { StartError }
-import ./verdicts { Attempt, Ending, Group }
+import ./launcher { Failure }
+import ./verdicts { Ending, Group }
 
-pub fn attempt_of(run: exec.RunResult, duration: Duration, limit: Duration) -> Attempt {
+// `failure` is why the launcher never turned into the check, if it didn't. `status` is then the
+// launcher's own.
+pub fn of_check(
+  status: exec.ExitStatus,
+  failure: Failure?,
+  duration: Duration,
+  limit: Duration,
+) -> Ending {
+  claim if failure is none { result == of_command(status, duration, limit) }
+
+  // The launcher's exit code is never taken for the check's, and a shortage is never a crash.
+  claim if failure is not none { result is not :exited(_) }
+  claim if failure is some(:shortage(_)) { result is :interrupted }
+
+  seen = of_command(status, duration, limit)
+  match failure {
+    none => seen
+    some(:shortage(_)) => :interrupted
+    some(:not_started(reason)) => if seen is :timed_out { seen } else { :not_started(reason) }
+  }
+}
+
+pub fn of_command(status: exec.ExitStatus, duration: Duration, limit: Duration) -> Ending {
   // Only a command that ended by itself, and in time, has an exit code. One that exits with 0 when
   // it's told to stop hasn't passed.
   claim every code: Int {
-    (result.ending == :exited(code)) == (run.status == :exited(code) and duration <= limit)
+    (result == :exited(code)) == (status == :exited(code) and duration <= limit)
   }
 
   // Only a command that ran past its limit has timed out, so that no crash is rerun as a hang.
-  claim (result.ending is :timed_out)
-    == (run.status is :timed_out or (run.status is :exited(_) and duration > limit))
+  claim (result is :timed_out)
+    == (status is :timed_out or (status is :exited(_) and duration > limit))
 
-  claim (result.group is :still_running) == (run.stop_result == :timed_out)
-
-  ending: Ending = match run.status {
+  match status {
     // If the runner was held up, as by a slow disk, a command may outlast its limit unnoticed.
     :exited(code) => if duration <= limit { :exited(code) } else { :timed_out }
     :killed(signal) => :killed_by_signal(signal)
@@ -28,11 +49,13 @@ pub fn attempt_of(run: exec.RunResult, duration: Duration, limit: Duration) -> A
     :canceled => :interrupted
     :too_large => panic("no command is stopped for the size of its output")
   }
-
-  Attempt { ending, group: group_of(run), duration }
 }
 
-fn group_of(run: exec.RunResult) -> Group {
+// An orphan is a process that's still running, though the group was reported to have ended.
+pub fn group_of(run: exec.RunResult, may_have_orphan: Bool) -> Group {
+  claim (result is :still_running) == (may_have_orphan or run.stop_result == :timed_out)
+
+  if may_have_orphan { return :still_running }
   match run.stop_result {
     some(:timed_out) => :still_running
     some(:exited(_) | :killed(_) | :gone) => :killed

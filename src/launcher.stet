@@ -14,7 +14,6 @@ import ./commands { StartError }
 import ./registry { CommandLine }
 import ./shortages { Shortage }
 import ./variables { Variables }
-import ./verdicts { Ending }
 
 // The name that a launcher is started under. No argument can make the runner into one.
 pub const process_name = "consumer-gate-launcher"
@@ -30,18 +29,6 @@ pub data Launch is Json { command: CommandLine, env: Variables, batch: Text }
 pub type Failure = shortage(Shortage) | not_started(reason: Text)
 
 pub Failure is Json
-
-// How the attempt is recorded, given how its launcher was seen to end.
-pub fn Failure.ending(self, seen: Ending) -> Ending {
-  // The launcher's exit code is never taken for the check's, and a shortage is never a crash.
-  claim result is not :exited(_)
-  claim if self is :shortage(_) { result is :interrupted }
-
-  match self {
-    :shortage(_) => :interrupted
-    :not_started(reason) => if seen is :timed_out { :timed_out } else { :not_started(reason) }
-  }
-}
 
 // A launcher reports on the check's own output, since another pipe would take a sixth descriptor.
 // It prints this first. Each report is one short write, so it's read in one piece.

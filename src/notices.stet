@@ -7,7 +7,7 @@ import ./endings
 import ./log_queue
 import ./registry { CommandLine }
 import ./report { Report, TeamReport }
-import ./verdicts { Attempt }
+import ./verdicts { Ending, Group }
 
 // A notify command that hangs mustn't keep the batch waiting for long.
 const time_limit = 1m
@@ -30,18 +30,18 @@ fn send_notice(command: CommandLine, team: TeamReport, results_folder: Path) {
   log_queue.flush()
 
   arguments: List<Text> = [team.name, exec.path_argument(results_folder)]
-  attempt = run_notifier(command, arguments + team.owners)
-  endings.log_group(attempt.group, [("team", "{team.name}"), ("command", "notify")])
-  if attempt.outcome() is not :passed {
+  (ending, group) = run_notifier(command, arguments + team.owners)
+  endings.log_group(group, [("team", "{team.name}"), ("command", "notify")])
+  if ending is not :exited(0) {
     logging.error("the owners of a flaky check weren't told", [
       ("team", "{team.name}"),
-      ("reason", "{attempt.ending}"),
+      ("reason", "{ending}"),
     ])
   }
 }
 
 // Unlike a check, a notifier may gain privileges and leave a process behind, as sendmail does.
-fn run_notifier(command: CommandLine, arguments: [Text]) -> Attempt {
+fn run_notifier(command: CommandLine, arguments: [Text]) -> (Ending, Group) {
   // It's given no team's variables.
   claim before exec.run(_, options, _, _, _, _) {
     options.env.size == 0 and options.settings.size == 0
@@ -51,5 +51,6 @@ fn run_notifier(command: CommandLine, arguments: [Text]) -> Attempt {
   program = commands.with_arguments(command, arguments)
   started = Clock.monotonic()
   run = exec.run(program, options, time_limit) catch e { e.result }
-  endings.attempt_of(run, Clock.monotonic() - started, time_limit)
+  ending = endings.of_command(run.status, Clock.monotonic() - started, time_limit)
+  (ending, endings.group_of(run, may_have_orphan: false))
 }

@@ -200,7 +200,11 @@ fn Runner.stop_checks(edit self) {
     @checks.wait()
     while @checks.next() is some(event) {
       match event {
+        // What a check prints now isn't saved, since a write may be what failed. Its launcher's
+        // reports are still followed, because they decide how the attempt is logged.
         :output(index, bytes) => _ = @running[index].progress.follow(bytes)
+
+        // The run is already stopping, so a shortage changes nothing.
         :exited(index, run) => _ = @finish_attempt(index, run)
         :error(_, _) | :writable(_) => {}
       }
@@ -271,12 +275,16 @@ fn Runner.finish_attempt(edit self, index: Int, run: exec.RunResult) -> Shortage
     @running.swap_remove(index) else panic("an attempt ends once, after it has started")
   edit team_run = @runs[index]
   duration = Clock.monotonic() - started
-  var attempt = endings.attempt_of(run, duration, team_run.team.timeout_seconds)
   failure = progress.failure(was_stopped: run.status is :timed_out | :canceled)
-  if failure is some(cause) { attempt.ending = cause.ending(attempt.ending) }
-  if @orphans.may_be_from(index, run, @checks, @running.keys()) { attempt.group = :still_running }
-  attempt.output_bytes = output.saved_size()
-  attempt.bytes_left_out = output.bytes_left_out()
+  may_have_orphan = @orphans.may_be_from(index, run, @checks, @running.keys())
+  attempt = Attempt {
+    ending: endings.of_check(run.status, failure, duration, team_run.team.timeout_seconds),
+    group: endings.group_of(run, may_have_orphan),
+    duration,
+    output_bytes: output.saved_size(),
+    bytes_left_out: output.bytes_left_out(),
+  }
+
   team_run.attempts.push(attempt)
   if not output.is_finished() { @unfinished_outputs.push_back(output) }
   log_attempt(team_run.team.name, team_run.attempts.size, attempt)

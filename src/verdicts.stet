@@ -8,7 +8,7 @@ pub type Ending =
   | not_started(reason: Text)
   | timed_out
   | needed_terminal  // It was stopped when it asked for a password or other input.
-  | interrupted      // The runner was told to stop.
+  | interrupted      // The run was stopped, by a signal, a shortage or another failure.
 
 pub Ending is Shown {
   fn text(self) -> Text {
