@@ -1,37 +1,29 @@
 #!/bin/sh
 # Runs the built program on every kind of thing that a batch's location can lead to.
-set -eu
-trap 'echo "failed for: $location"; cat out err' EXIT
+. "$(dirname "$0")/harness.sh"
 
-cat > teams.json <<'END'
-{"reruns": 0, "teams": [
-  {"name": "ads", "owners": ["ann"], "command": ["printf", "%s"], "timeout_seconds": 30}
-]}
-END
+register '"reruns": 0' "$(team ads 30 '"printf", "%s"')"
 
 # The runner's input and its descriptor 7 are pipes.
-expect_exit() {
-  rm -rf results
-  code=0
-  echo BAD | "$PROGRAM" --registry teams.json --out results -- "$location" 7<&0 > out 2> err ||
-    code=$?
-  [ "$code" = "$1" ]
-}
+gate_on_location() { echo BAD | gate -- "$location" 7<&0; }
 
 expect_refused() {
-  expect_exit 2
+  step="$location is refused"
+  expect_exit 2 gate_on_location
   grep -qF "isn't a file or a folder" err
   [ ! -e results ]
 }
 
 expect_not_found() {
-  expect_exit 2
+  step="$location is not found"
+  expect_exit 2 gate_on_location
   grep -F "can't find" err | grep -qF -- "$location"
   [ ! -e results ]
 }
 
 expect_checked() {
-  expect_exit 0
+  step="$location is checked"
+  expect_exit 0 gate_on_location
   [ "$(cat results/ads.1.log)" = "$location" ]
   [ "$(wc -l < err)" = 1 ]
 }
@@ -80,5 +72,3 @@ for location in remote "$(printf %05000d 0)"; do expect_not_found; done
 for location in s3://lake/orders dbfs:/mnt/orders "https://example.com/$(printf %05000d 0)"; do
   expect_checked
 done
-
-trap - EXIT

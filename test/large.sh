@@ -1,6 +1,6 @@
 #!/bin/sh
 # Runs the built program with many teams, and with a check that prints a lot.
-set -eu
+. "$(dirname "$0")/harness.sh"
 touch batch
 
 # Each check waits until all of them have started, so they can only pass if they run at once.
@@ -10,41 +10,28 @@ touch started/\$\$
 until set -- started/*; [ \$# = $teams ]; do sleep 1; done
 END
 mkdir started
-{
-  echo '{"reruns": 0, "teams": ['
-  for number in $(seq $teams); do
-    [ "$number" = 1 ] || echo ,
-    echo "{\"name\": \"t$number\", \"owners\": [\"ann\"], \"command\": [\"sh\", \"meet.sh\"],"
-    echo '"timeout_seconds": 45}'
-  done
-  echo ']}'
-} > many.json
+register '"reruns": 0' "$(numbered_teams $teams 45 '"sh", "meet.sh"')"
 
-# They get the file descriptors that README.md asks for, of which only the hard limit matters.
+step='they run on the file descriptors that README.md asks for, and only the hard limit matters'
 (
   ulimit -n $((5 * teams + 30))
   ulimit -Sn 64
-  "$PROGRAM" --registry many.json --out many --batch-id v1 batch > out
+  expect_exit 0 gate_into many --batch-id v1 batch
 )
 [ "$(grep -c '"verdict": "passed"' many/verdict.json)" = $teams ]
 
-# All of them can be carried, which takes no descriptors to speak of.
-(ulimit -n 30; "$PROGRAM" --registry many.json --out again --resume many --batch-id v1 batch > out)
+step='all of them can be carried, which takes no descriptors to speak of'
+expect_exit 0 with_descriptors 30 gate --resume many --batch-id v1 batch
 [ "$(grep -c ' carried$' out)" = $teams ]
 
-# With too few, the run stops. The checks that did start would wait for the others.
+step='with too few the run stops, though the checks that did start would wait for the others'
 rm started/*
-code=0
-(ulimit -n 100; "$PROGRAM" --registry many.json --out starved batch > out 2> err) || code=$?
-[ "$code" = 3 ]
-[ ! -e starved/verdict.json ]
+expect_exit 3 with_descriptors 100 gate batch
+[ ! -e results/verdict.json ]
 grep -q 'for lack of file descriptors' err
 
-cat > loud.json <<'END'
-{"reruns": 0, "max_output_bytes": 200000000, "teams": [
-  {"name": "loud", "owners": ["ann"], "command": ["sh", "-c", "head -c 200000000 /dev/zero"],
-   "timeout_seconds": 45}
-]}
-END
-"$PROGRAM" --registry loud.json --out loud batch > out
-[ "$(wc -c < loud/loud.1.log)" = 200000000 ]
+step='200 MB of output is saved whole'
+register '"reruns": 0, "max_output_bytes": 200000000' \
+  "$(team loud 45 '"sh", "-c", "head -c 200000000 /dev/zero"')"
+expect_exit 0 gate batch
+[ "$(wc -c < results/loud.1.log)" = 200000000 ]

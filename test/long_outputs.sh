@@ -1,27 +1,19 @@
 #!/bin/sh
 # Runs the built program on checks that print more than is kept.
-set -eu
-trap 'echo "failed in: $step"; cat out err' EXIT
+. "$(dirname "$0")/harness.sh"
 touch batch.csv
 
-# team NAME TIME_LIMIT SCRIPT
-team() {
+# scripted NAME TIME_LIMIT SCRIPT: prints the entry of an optional team whose check is that script.
+scripted() {
   echo "$3" > "$1.sh"
-  echo "{\"name\": \"$1\", \"owners\": [\"ann\"], \"command\": [\"sh\", \"$1.sh\"],"
-  echo "\"timeout_seconds\": $2, \"required\": false}"
-}
-
-# run SETTINGS TEAMS
-run() {
-  echo "{$1, \"teams\": [$2]}" > teams.json
-  rm -rf results
-  "$PROGRAM" --registry teams.json --out results batch.csv > out 2> err
+  team "$1" "$2" "\"sh\", \"$1.sh\"" "$optional"
 }
 
 step='by default 20,000,000 bytes are kept, and a check that prints in a loop is stopped on time'
-run '"reruns": 0' "$(team full 30 'head -c 20000000 /dev/zero'),
-  $(team over 30 'head -c 20000000 /dev/zero; echo done'),
-  $(team loop 1 'exec yes retrying')"
+register '"reruns": 0' "$(scripted full 30 'head -c 20000000 /dev/zero')" \
+  "$(scripted over 30 'head -c 20000000 /dev/zero; echo done')" \
+  "$(scripted loop 1 'exec yes retrying')"
+expect_exit 0 gate batch.csv
 [ "$(wc -c < results/loop.1.log)" -le 20000040 ]
 head -c 20000000 /dev/zero | cmp - results/full.1.log
 {
@@ -35,9 +27,10 @@ grep -q '^loop .* (timed_out)' out
 [ "$(grep '"seconds"' results/verdict.json | tail -1 | tr -dc '0-9.' | cut -d . -f 1)" -le 2 ]
 
 step='the first and last bytes of each attempt are kept, and a hung one keeps them too'
-run '"reruns": 1, "max_output_bytes": 9' "$(team a 30 'printf 012345678'),
-  $(team b 30 'printf 01234; printf 56789 >&2; exit 1'),
-  $(team c 1 'printf abcdefghijklmnopqrstuvwxyz; exec sleep 60')"
+register '"reruns": 1, "max_output_bytes": 9' "$(scripted a 30 'printf 012345678')" \
+  "$(scripted b 30 'printf 01234; printf 56789 >&2; exit 1')" \
+  "$(scripted c 1 'printf abcdefghijklmnopqrstuvwxyz; exec sleep 60')"
+expect_exit 0 gate batch.csv
 printf 012345678 | cmp - results/a.1.log
 for attempt in 1 2; do
   printf '01234\n[bytes left out: 1]\n6789' | cmp - "results/b.$attempt.log"
@@ -47,7 +40,8 @@ done
 
 step='the parts are right when they take many reads and writes'
 seq 3000000 > printed
-run '"reruns": 0, "max_output_bytes": 7000001' "$(team numbers 30 'cat printed')"
+register '"reruns": 0, "max_output_bytes": 7000001' "$(scripted numbers 30 'cat printed')"
+expect_exit 0 gate batch.csv
 {
   head -c 3500001 printed
   printf '\n[bytes left out: %d]\n' $(($(wc -c < printed) - 7000001))
@@ -56,14 +50,13 @@ run '"reruns": 0, "max_output_bytes": 7000001' "$(team numbers 30 'cat printed')
 
 # The check measures the runner, which is its tracker's parent, and its own output so far.
 step='neither memory nor the disk grows with what is left out, while the check runs'
-run '"reruns": 0' "$(team flood 50 '
+register '"reruns": 0' "$(scripted flood 50 '
   runner=$(cut -d " " -f 4 /proc/$PPID/stat)
   peak_kb() { grep VmHWM "/proc/$runner/status" | tr -dc 0-9; }
   head -c 50000000 /dev/zero
   before=$(peak_kb)
   head -c 1000000000 /dev/zero
   [ $(($(peak_kb) - before)) -lt 10000 ] && [ "$(cat results/* | wc -c)" -le 20000040 ]')"
+expect_exit 0 gate batch.csv
 grep -qF '(passed)' out
 grep -qF '"bytes_left_out": 1030000000' results/verdict.json
-
-trap - EXIT

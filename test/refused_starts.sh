@@ -1,42 +1,27 @@
 #!/bin/sh
 # Runs the built program while the system refuses to start a check. strace stands in for a machine
 # that's out of processes or memory, since root has no limit on processes.
-set -eu
+. "$(dirname "$0")/harness.sh"
 if ! strace -o /dev/null -e inject=vfork:error=EAGAIN true 2> /dev/null; then
   echo "strace can't make vfork fail here" > "$SKIP_FILE"
   exit 0
 fi
 
-trap 'echo "failed in: $step"; cat out err' EXIT
-
-cat > teams.json <<'END'
-{"reruns": 0, "teams": [
-  {"name": "first", "owners": ["ann"], "command": ["sh", "-c", "exec sleep 2"],
-   "timeout_seconds": 30},
-  {"name": "second", "owners": ["bo"], "command": ["./check"], "timeout_seconds": 30,
-   "required": false}
-]}
-END
+register '"reruns": 0' \
+  "$(team first 30 '"sh", "-c", "exec sleep 2"')" \
+  "$(team second 30 '"./check"' "$optional")"
 cp /bin/true check
 touch batch
 
-# expect_exit CODE STRACE_OPTION...
-expect_exit() {
-  expected_code=$1
-  shift
-  rm -rf results
-  code=0
-  strace -f -o /dev/null "$@" "$PROGRAM" --registry teams.json --out results batch > out 2> err ||
-    code=$?
-  [ "$code" = "$expected_code" ]
-}
+# traced_gate STRACE_OPTION...
+traced_gate() { under "strace -f -o /dev/null $*" gate batch; }
 
 # expect_stopped WHAT_RAN_OUT STRACE_OPTION...
 expect_stopped() {
   step="the run stops for lack of $*"
   what=$1
   shift
-  expect_exit 3 "$@"
+  expect_exit 3 traced_gate "$@"
   grep -q "can't finish: .*$what" err
   [ ! -e results/verdict.json ]
   [ "$(grep -c crashed err)" = 0 ]
@@ -55,8 +40,6 @@ expect_stopped memory -e inject=getppid:signal=KILL
 
 for error in ENOENT EACCES ENOEXEC ETXTBSY EIO; do
   step="a program that can't be run, with $error, has crashed"
-  expect_exit 0 -P ./check -e "inject=execve:error=$error"
+  expect_exit 0 traced_gate -P ./check -e "inject=execve:error=$error"
   grep -q '^second .* (crashed)' out
 done
-
-trap - EXIT

@@ -1,16 +1,6 @@
 #!/bin/sh
 # Resumes runs of the built program, with real checks, links and large outputs.
-set -eu
-trap 'echo "failed in: $step"; cat out err' EXIT
-
-# expect_exit CODE ARGUMENT...
-expect_exit() {
-  expected_code=$1
-  shift
-  code=0
-  "$PROGRAM" --registry teams.json "$@" batch > out 2> err || code=$?
-  [ "$code" = "$expected_code" ]
-}
+. "$(dirname "$0")/harness.sh"
 
 # Lists every name below a folder, with its size and the time of its last change.
 describe() { find "$1" -printf '%p %s %C@\n' | sort; }
@@ -20,25 +10,22 @@ echo 1,20 > store/orders.csv
 ln -s ../store batch/part
 echo 'echo x >> loud.runs; seq 10000000' > loud.sh
 echo 'test -e up || exit 2; rm -r first' > tidy.sh
-cat > teams.json <<'END'
-{"reruns": 1, "max_output_bytes": 100000000, "teams": [
-  {"name": "loud", "owners": ["ann"], "command": ["sh", "loud.sh"], "timeout_seconds": 45},
-  {"name": "tidy", "owners": ["bo"], "command": ["sh", "tidy.sh"], "timeout_seconds": 45}
-]}
-END
+register '"reruns": 1, "max_output_bytes": 100000000' \
+  "$(team loud 45 '"sh", "loud.sh"')" \
+  "$(team tidy 45 '"sh", "tidy.sh"')"
 
 step='a resume that is held again leaves the earlier results alone'
-expect_exit 1 --out first
+expect_exit 1 gate_into first batch
 describe first > before
-expect_exit 1 --out held --resume first
+expect_exit 1 gate_into held --resume first batch
 describe first | cmp - before
 
 step='no route leads --out into the earlier folder'
 ln -s first link
 ln -s first/new dangling
 for folder in link/new "$PWD/first/new" missing/../first/new first/new/../../other dangling; do
-  expect_exit 2 --out "$folder" --resume first
-  expect_exit 2 --out "$folder" --resume link
+  expect_exit 2 gate_into "$folder" --resume first batch
+  expect_exit 2 gate_into "$folder" --resume link batch
 done
 describe first | cmp - before
 
@@ -46,7 +33,7 @@ step='a pipe among the earlier results is refused, and not waited for'
 for name in loud.1.log verdict.json; do
   rm "held/$name"
   mkfifo "held/$name"
-  expect_exit 2 --out refused --resume held
+  expect_exit 2 gate_into refused --resume held batch
   grep -qF "$name" err
 done
 
@@ -54,19 +41,17 @@ step='a change behind a link is refused, though it keeps the size and the date'
 cp -p store/orders.csv dated
 echo 1,21 > store/orders.csv
 touch -r dated store/orders.csv
-expect_exit 2 --out refused --resume first
+expect_exit 2 gate_into refused --resume first batch
 grep -qF "isn't the same batch: the contents differ" err
 [ -z "$(ls -A refused)" ]
 
 step='the new results stand alone, even if a check deletes the earlier ones'
 echo 1,20 > store/orders.csv
 touch up
-expect_exit 0 --out second --resume first
+expect_exit 0 gate_into second --resume first batch
 grep -qx 'loud  required  passed  (passed) carried' out
-expect_exit 0 --out third --resume second
+expect_exit 0 gate_into third --resume second batch
 [ "$(grep -c ' carried$' out)" = 2 ]
 rm -r second
 seq 10000000 | cmp - third/loud.1.log
 [ "$(cat loud.runs)" = x ]
-
-trap - EXIT
