@@ -24,6 +24,19 @@ register() (
   printf '{%s, "teams": [%s]}\n' "$fields" "$*" > teams.json
 )
 
+# register_script FIELDS TIME_LIMIT NAME...
+# Every team's check is the bash script on standard input, which gets the team's name as $TEAM.
+register_script() (
+  fields=$1 limit=$2
+  shift 2
+  cat > check.sh
+  entries=$(for name in "$@"; do
+    team "$name" "$limit" "\"env\", \"TEAM=$name\", \"bash\", \"check.sh\""
+    echo
+  done | paste -sd ,)
+  register "$fields" "$entries"
+)
+
 # gate ARGUMENT...: runs the program on teams.json, with a new folder called results as its --out.
 gate() {
   rm -rf results
@@ -63,3 +76,26 @@ expect_exit() {
   run "$@"
   [ "$code" = "$expected_code" ] || { echo "$*: exited with $code, not $expected_code"; return 1; }
 }
+
+# start_gate ARGUMENT...: begins what `run gate` does in the background, as the process $runner.
+start_gate() {
+  rm -rf results
+  become_gate results "$@" > out 2> err &
+  runner=$!
+}
+
+# Waits for $runner, and saves its exit code in $code.
+wait_for_gate() {
+  code=0
+  wait "$runner" || code=$?
+}
+
+# expect_end_by SIGNAL: sends it to $runner, which has to end by it and leave no verdict.
+expect_end_by() {
+  kill -"$1" "$runner"
+  wait_for_gate
+  [ "$(kill -l "$code")" = "$1" ]
+  [ ! -e results/verdict.json ]
+}
+
+wait_for_file() { timeout 20 sh -c 'until [ -e "$1" ]; do sleep 0.05; done' sh "$1"; }

@@ -1,31 +1,6 @@
 #!/bin/sh
 # Runs the built program on checks that exit while a process of theirs is still running.
-set -eu
-trap 'echo "failed in: $step"; cat out err' EXIT
-
-# register RERUNS TIME_LIMIT NAME...
-# Every team's check is the bash script on standard input, which gets the team's name as $TEAM.
-register() {
-  reruns=$1 limit=$2
-  shift 2
-  cat > check.sh
-  {
-    echo "{\"reruns\": $reruns, \"teams\": ["
-    for name in "$@"; do
-      [ "$name" = "$1" ] || echo ,
-      echo "{\"name\": \"$name\", \"owners\": [\"ann\"], \"timeout_seconds\": $limit,"
-      echo "\"command\": [\"env\", \"TEAM=$name\", \"bash\", \"check.sh\"]}"
-    done
-    echo ']}'
-  } > teams.json
-  rm -rf results
-}
-
-expect_exit() {
-  code=0
-  "$PROGRAM" --registry teams.json --out results batch.csv > out 2> err || code=$?
-  [ "$code" = "$1" ]
-}
+. "$(dirname "$0")/harness.sh"
 
 # expect_groups COUNT STATE: that many attempts' groups ended so, and only killed ones were logged.
 expect_groups() {
@@ -56,7 +31,7 @@ expect_whole_output() {
   step="all that's printed in time is saved, if a check ends by '$1' and its helper exits with $2"
   export ENDING="$1" HELPER_CODE="$2"
   rm -f ./*.finished
-  register 1 30 $cases <<'END'
+  register_script '"reruns": 1' 30 $cases <<'END'
 IFS=- read -r way tenths lines <<< "$TEAM"
 
 # Every process inherits this lock, so a rerun that starts beside one of them crashes.
@@ -80,7 +55,7 @@ case $way in
 esac
 eval "$ENDING"
 END
-  expect_exit "$3"
+  expect_exit "$3" gate batch.csv
   for name in $cases; do
     for attempt in $(seq "$4"); do
       { echo start; seq "${name##*-}"; } | cmp - "results/$name.$attempt.log"
@@ -98,12 +73,12 @@ expect_whole_output 'kill -KILL $$' 0 1 1 crashed
 
 for filter in 'tee -a billing.log' "sed 's/^/[billing] /'" "sleep 0.3; sed 's/^/[billing] /'"; do
   step="a check that logs through a filter keeps its output: $filter"
-  register 2 30 $(seq -f 't%g' 40) <<END
+  register_script '"reruns": 2' 30 $(seq -f 't%g' 40) <<END
 exec > >($filter) 2>&1
 echo "checking \$1"
 head -1 "\$1" | grep -q amount || { echo "column amount is missing"; exit 1; }
 END
-  expect_exit 1
+  expect_exit 1 gate batch.csv
   printf 'checking batch.csv\ncolumn amount is missing\n' | sh -c "$filter" > expected
   for output in results/*.log; do cmp expected "$output"; done
   [ "$(grep -cF '(rejected, rejected, rejected)' out)" = 40 ]
@@ -111,51 +86,51 @@ END
 done
 
 step='a rerun sees the finished work of what the earlier attempt left, and starts once that is done'
-register 1 30 ads <<'END'
+register_script '"reruns": 1' 30 ads <<'END'
 if [ -e tried ]; then test -e finished; exit; fi
 touch tried
 (sleep 0.5; touch finished) &
 exit 1
 END
-expect_exit 0
+expect_exit 0 gate batch.csv
 grep -qF 'flaky  (rejected, passed)' out
 expect_groups 2 exited
 expect_seconds 0 2
 
 step='what is left after 2 seconds is killed, and the check has still passed'
-register 1 30 ads <<'END'
+register_script '"reruns": 1' 30 ads <<'END'
 (sleep 1; echo 'in time'; sleep 2; echo 'too late'; sleep 60) &
 exit 0
 END
-expect_exit 0
+expect_exit 0 gate batch.csv
 grep -qF 'passed  (passed)' out
 [ "$(cat results/ads.1.log)" = 'in time' ]
 expect_groups 1 killed
 expect_seconds 2 4
 
 step='an attempt with a process running at its limit has timed out, whatever the check exited with'
-register 1 1 0 1 5 <<'END'
+register_script '"reruns": 1' 1 0 1 5 <<'END'
 exec 9> "$TEAM.lock"
 flock -n 9 || exit 7
 sleep 60 &
 exit "$TEAM"
 END
-expect_exit 1
+expect_exit 1 gate batch.csv
 [ "$(grep -cF 'timed_out  (timed_out, timed_out)' out)" = 3 ]
 expect_groups 6 killed
 expect_seconds 1 2
 
 step='so has one whose leftover ignores SIGTERM, prints nowhere, and ends within the 2 seconds'
-register 0 1 ads <<'END'
+register_script '"reruns": 0' 1 ads <<'END'
 trap '' TERM
 sleep 1.5 > /dev/null 2>&1 &
 exit 0
 END
-expect_exit 1
+expect_exit 1 gate batch.csv
 grep -qF 'timed_out  (timed_out)' out
 
 step='at its limit a group has 2 seconds to clean up, even after the check itself has ended'
-register 0 1 check helper <<'END'
+register_script '"reruns": 0' 1 check helper <<'END'
 work() {
   trap 'sleep 1; echo "in time"; sleep 2; echo "too late"' TERM
   sleep 60 &
@@ -163,15 +138,15 @@ work() {
 }
 if [ "$TEAM" = check ]; then work; else work & wait; fi
 END
-expect_exit 1
+expect_exit 1 gate batch.csv
 for name in check helper; do [ "$(cat "results/$name.1.log")" = 'in time' ]; done
 expect_groups 2 killed
 expect_seconds 3 5
 
 step='a check that leaves nothing behind is not waited for'
-echo 'exit 1' | register 99 30 ads
+echo 'exit 1' | register_script '"reruns": 99' 30 ads
 started=$(date +%s)
-expect_exit 1
+expect_exit 1 gate batch.csv
 [ $(($(date +%s) - started)) -lt 10 ]
 expect_groups 100 exited
 
@@ -180,7 +155,7 @@ expect_groups 100 exited
 expect_no_wait() {
   step="a check that exits with $1 is not waited for because an outsider holds its output"
   rm -f pid held over
-  register 0 10 ads <<END
+  register_script '"reruns": 0' 10 ads <<END
 echo \$\$ > pid
 until [ -e held ]; do sleep 0.05; done
 seq 30000
@@ -191,7 +166,7 @@ END
     exec 3> "/proc/$(cat pid)/fd/1"
     touch held
     until [ -e over ]; do sleep 0.05; done' &
-  expect_exit $(($1 != 0))
+  expect_exit $(($1 != 0)) gate batch.csv
   touch over
   wait $!
   grep -qF "($2)" out
@@ -206,21 +181,14 @@ expect_no_wait 5 crashed
 for signal in TERM KILL; do
   step="SIG$signal to the runner during the wait ends what was left, and leaves no verdict"
   rm -f ready
-  register 1 30 ads <<'END'
+  register_script '"reruns": 1' 30 ads <<'END'
 exec 9> lock
 flock 9
 exec > >(cat; touch ready; sleep 60)  # cat ends when the check has exited.
 exit 0
 END
-  "$PROGRAM" --registry teams.json --out results batch.csv > out 2> err &
-  runner=$!
-  timeout 20 sh -c 'until [ -e ready ]; do sleep 0.05; done'
-  kill -"$signal" "$runner"
-  code=0
-  wait "$runner" || code=$?
-  [ "$(kill -l "$code")" = "$signal" ]
+  start_gate batch.csv
+  wait_for_file ready
+  expect_end_by "$signal"
   flock -w 10 lock true
-  [ ! -e results/verdict.json ]
 done
-
-trap - EXIT
