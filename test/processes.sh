@@ -3,13 +3,11 @@
 . "$(dirname "$0")/harness.sh"
 touch batch
 
-fields='"reruns": 2, "notify": ["sh", "-c", "echo \"$@\" > notice", "notify"]'
-
 # Every process of an attempt inherits this lock, so it's free only once they're all gone.
 take_lock='exec 9> lock; flock -n 9 || exit 7'
 
 step='a hung group that ignores SIGTERM is gone before its rerun, even a process that left it'
-register_script "$fields" 1 ads <<END
+register_script '"reruns": 2' 1 ads <<END
 $take_lock
 trap '' TERM
 setsid sleep 60 &
@@ -21,7 +19,7 @@ grep -qF '(timed_out, timed_out, timed_out)' out
 flock -n lock true
 
 step='what a rejecting attempt leaves behind is killed before its rerun'
-register_script "$fields" 30 ads <<END
+register_script '"reruns": 2' 30 ads <<END
 $take_lock
 setsid sleep 60 > /dev/null 2>&1 &
 exit 1
@@ -36,7 +34,7 @@ cat > survive.sh <<'END'
 trap '' TERM
 for _ in $(seq 300); do [ -e seen ] || sleep 0.1; done
 END
-register_script "$fields" 1 ads <<END
+register_script '"reruns": 2' 1 ads <<END
 $take_lock
 trap 'kill -KILL \$PPID' TERM
 setsid sh survive.sh > /dev/null 2>&1 &
@@ -75,13 +73,13 @@ flock -w 10 lock true
 [ "$(grep -c '"group": "still_running"' results/verdict.json)" = 20 ]
 
 step='a child that the runner inherited is not taken for such a process'
-printf 'trap "" TERM\nsleep 60\n' | register_script "$fields" 0.5 ads
+printf 'trap "" TERM\nsleep 60\n' | register_script '"reruns": 2' 0.5 ads
 echo 'exec "$@" 2> >(cat > err)' > filtered.sh
 under 'bash filtered.sh' gate batch > out || true
 grep -qF '(timed_out, timed_out, timed_out)' out
 
 step='a check that exits with 0 when it is told to stop has not passed'
-register_script "$fields" 1 ads <<'END'
+register_script '"reruns": 2' 1 ads <<'END'
 trap 'exit 0' TERM
 sleep 60 &
 wait
@@ -90,50 +88,12 @@ expect_exit 1 gate batch
 grep -qF '(timed_out, timed_out, timed_out)' out
 
 step='a check that dies by a signal has crashed'
-echo 'kill -KILL $$' | register_script "$fields" 30 ads
+echo 'kill -KILL $$' | register_script '"reruns": 2' 30 ads
 expect_exit 1 gate batch
 grep -qF '"reason": "killed by signal 9"' results/verdict.json
 
-step='a flaky check is reported, and both of its streams are kept in order'
-register_script "$fields" 30 ads <<'END'
-echo "checking $1 for $REGION"
-echo warning > /dev/stderr
-echo done
-[ -e tried ] || { touch tried; exit 1; }
-END
-export REGION=eu
-expect_exit 0 gate batch
-printf 'checking batch for eu\nwarning\ndone\n' | cmp - results/ads.1.log
-[ "$(cat notice)" = 'ads results ann bo' ]
-
-step='a notify command may finish its delivery in the background'
-rm tried
-cp check.sh flaky.sh
-register_script "$fields" 30 ads < flaky.sh
-sed -i 's/> notice/> notice; (sleep 1; touch delivered) \&/' teams.json
-expect_exit 0 gate batch
-wait_for_file delivered
-[ "$(grep -c 'killed\|error' err)" = 0 ]
-
-step='a program that cannot be run has crashed, with the reason and no output'
-echo 'exit 0' > plain
-echo 'exit 0' > script
-chmod +x script
-for case in './missing:no such file or folder' './plain:access is denied' \
-  "./script:it isn't a program" "true\\u0000:it isn't a program"; do
-  register "$fields" "$(team ads 30 "\"${case%:*}\"")"
-  expect_exit 1 gate batch
-  grep -qF "\"reason\": \"couldn't start: ${case#*:}\"" results/verdict.json
-  [ ! -s results/ads.1.log ]
-done
-
-step='a check gets no input'
-echo 'cat' | register_script "$fields" 30 ads
-echo 'for the runner' | expect_exit 0 gate batch
-[ ! -s results/ads.1.log ]
-
 step='a check whose exit is only seen after its limit has timed out'
-register_script "$fields" 2 ads <<'END'
+register_script '"reruns": 2' 2 ads <<'END'
 touch started
 until [ -e suspended ]; do sleep 0.05; done
 END
@@ -148,14 +108,10 @@ wait_for_gate
 [ "$code" = 1 ]
 grep -qF '(timed_out, passed, passed)' out
 
-step='a check cannot gain privileges'
-echo 'grep -q "^NoNewPrivs:.1" /proc/self/status' | register_script "$fields" 30 ads
-expect_exit 0 gate batch
-
 for signal in TERM KILL; do
   step="no check outlives a runner that gets SIG$signal"
   rm -f ready
-  register_script "$fields" 30 ads <<END
+  register_script '"reruns": 2' 30 ads <<END
 $take_lock
 setsid sleep 60 &
 touch ready

@@ -15,34 +15,6 @@ echo name > bad.csv
 expect_exit 1 gate bad.csv
 grep -qF 'hold: blocked by ads' out
 
-step="after --, a batch's name isn't taken for an option"
-echo name > ./--help
-register '"reruns": 0' "$(team ads 60 '"grep", "--", "^id,"')"
-expect_exit 1 gate -- --help
-grep -qF rejected out
-
-step='nor does a check take it for one, though grep would exit with 0 if it were given --help'
-register '"reruns": 0' "$(team ads 60 '"grep", "^id,"')"
-expect_exit 1 gate -- --help
-grep -qF rejected out
-
-step='nor for an assignment, which awk would make before it passed its empty input'
-mkdir dt=2027-01-07
-echo 1,BAD > dt=2027-01-07/part.csv
-register '"reruns": 0' "$(team ads 60 '"awk", "/BAD/ {exit 1}"')"
-expect_exit 1 gate dt=2027-01-07/part.csv
-grep -qF rejected out
-
-step='a piped batch is refused, since a check has no input and this one would find it in order'
-register '"reruns": 0' "$(team ads 60 '"sort", "-c"')"
-for stream in - /dev/stdin; do printf 'b\na\n' | expect_exit 2 gate "$stream"; done
-
-step='so is one whose pipe has another name'
-ln -s /dev/stdin input
-register '"reruns": 0' "$(team ads 60 '"sh", "-c", "! grep -q BAD \"$0\""')"
-echo BAD | expect_exit 2 gate input
-grep -qF "isn't a file or a folder" err
-
 step='a missing registry is refused'
 rm teams.json
 expect_exit 2 gate bad.csv

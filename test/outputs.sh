@@ -1,5 +1,5 @@
 #!/bin/sh
-# Runs the built program on checks that print more than is kept.
+# Runs the built program and looks at what's saved of its checks' output, above all if it's long.
 . "$(dirname "$0")/harness.sh"
 touch batch.csv
 
@@ -8,6 +8,17 @@ scripted() {
   echo "$3" > "$1.sh"
   team "$1" "$2" "\"sh\", \"$1.sh\"" "$optional"
 }
+
+step="both of a check's streams are kept in order, and its rerun leaves them alone"
+register_script '"reruns": 2' 30 ads <<'END'
+echo "checking $1 for $REGION"
+echo warning > /dev/stderr
+echo done
+[ -e tried ] || { touch tried; exit 1; }
+END
+export REGION=eu
+expect_exit 0 gate batch.csv
+printf 'checking batch.csv for eu\nwarning\ndone\n' | cmp - results/ads.1.log
 
 step='by default 20,000,000 bytes are kept, and a check that prints in a loop is stopped on time'
 register '"reruns": 0' "$(scripted full 30 'head -c 20000000 /dev/zero')" \
