@@ -1,7 +1,6 @@
 #!/usr/bin/env python3
 # Runs the built program on real files and folders, and looks at what it records of their contents.
 import hashlib
-import json
 import os
 import resource
 import shutil
@@ -10,23 +9,17 @@ import subprocess
 import time
 from pathlib import Path
 
+from harness import Run, shell, team
+
 
 def start(*arguments, check="true"):
-    Path("teams.json").write_text(json.dumps({"reruns": 0, "teams": [
-        {"name": "ads", "owners": ["ann"], "command": ["sh", "-c", check], "timeout_seconds": 30},
-    ]}))
-    shutil.rmtree("results", ignore_errors=True)
-    command = [os.environ["PROGRAM"], "--registry", "teams.json", "--out", "results", *arguments]
-    return subprocess.Popen(command, stdout=subprocess.DEVNULL, stderr=subprocess.PIPE)
+    return Run(".", [team("ads", shell(check))], arguments)
 
 
 def digest(*arguments):
-    runner = start(*arguments)
-    try:
-        assert runner.wait(60) == 0, arguments
-    finally:
-        runner.kill()
-    return json.loads(Path("results/verdict.json").read_text())["batch_digest"]
+    run = start(*arguments)
+    assert run.finish() == 0, arguments
+    return run.verdict()["batch_digest"]
 
 
 def make_sparse(path, size):
@@ -107,13 +100,10 @@ def test_a_signal_stops_either_reading():
         signal.signal(stop, signal.SIG_DFL)  # The runner would inherit it if this were ignored.
         for number, size, outputs in [(1, 1 << 40, []), (2, 0, ["ads.1.log"])]:
             make_sparse("endless", size)
-            runner = start("endless", check="truncate -s 1T endless")
-            try:
-                wait_for_reading(runner, "endless", number)
-                runner.send_signal(stop)
-                assert runner.wait(5) == -stop
-            finally:
-                runner.kill()
+            run = start("endless", check="truncate -s 1T endless")
+            wait_for_reading(run.process, "endless", number)
+            run.process.send_signal(stop)
+            assert run.finish(5) == -stop
             assert os.listdir("results") == outputs
 
 
@@ -126,17 +116,14 @@ def test_a_change_during_either_reading():
     changes = ["echo BAD >> busy/a", "echo BAD >> busy/m", "echo BAD > busy/new", "rm busy/z"]
     cases = [(number, change, 0, 3) for number in [1, 2] for change in changes]
     for number, change, answer, code in cases + [(1, changes[1], 1, 1)]:
-        runner = start("busy", check=f"{undo if number == 1 else 'true'}; exit {answer}")
-        try:
-            wait_for_reading(runner, "busy/m", number)
-            runner.send_signal(signal.SIGSTOP)
-            subprocess.run(change, shell=True, check=True)
-            runner.send_signal(signal.SIGCONT)
-            assert runner.wait(60) == code, (number, change)
-        finally:
-            runner.kill()
-        assert (b"changed" in runner.stderr.read()) == (code == 3)
-        assert Path("results/verdict.json").exists() == (code == 1)
+        run = start("busy", check=f"{undo if number == 1 else 'true'}; exit {answer}")
+        wait_for_reading(run.process, "busy/m", number)
+        run.process.send_signal(signal.SIGSTOP)
+        subprocess.run(change, shell=True, check=True)
+        run.process.send_signal(signal.SIGCONT)
+        assert run.finish() == code, (number, change)
+        assert ("changed" in run.log) == (code == 3)
+        assert run.has("results/verdict.json") == (code == 1)
         subprocess.run(undo, shell=True, check=True)
 
 
@@ -144,7 +131,7 @@ def test_dates_and_the_results_do_not_count():
     os.mkdir("lake")
     Path("lake/part.csv").write_text("id")
     os.symlink("../results", "lake/results")
-    assert start("lake", check="echo checking; touch -d 2020-01-01 lake/part.csv").wait(60) == 0
+    assert start("lake", check="echo checking; touch -d 2020-01-01 lake/part.csv").finish() == 0
 
 
 test_large_file_takes_little_memory()

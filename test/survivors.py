@@ -3,12 +3,9 @@
 # has to be reported as still running, and mustn't be rerun.
 import ctypes
 import fcntl
-import json
-import os
-import subprocess
 import time
-from concurrent.futures import ThreadPoolExecutor
-from pathlib import Path
+
+from harness import Run, new_folder, run_at_once, shell, team
 
 PTRACE_SEIZE = 0x4206
 PTRACE_O_TRACEEXIT = 0x40
@@ -43,31 +40,24 @@ def is_locked(path):
 
 
 def try_case(number, is_stuck, ending, start, output):
-    folder = Path(f"case-{number}")
-    folder.mkdir()
-    (folder / "batch").touch()
+    folder = new_folder(f"case-{number}")
     check = CHECK.format(start=start, output=output, ending=ending)
-    team = {"name": "ads", "owners": ["ann"], "command": ["sh", "-c", check], "timeout_seconds": 6}
-    (folder / "teams.json").write_text(json.dumps({"reruns": 1, "teams": [team]}))
 
     with open(folder / "over", "w") as over, open(folder / "log", "w") as log:
         fcntl.flock(over, fcntl.LOCK_EX)
-        command = [os.environ["PROGRAM"], "--registry", "teams.json", "--out", "out", "batch"]
-        runner = subprocess.Popen(command, cwd=folder, stdout=log, stderr=log)
-        while runner.poll() is None and not (folder / "pid").exists():
+        run = Run(folder, [team("ads", shell(check), 6)], stdout=log, stderr=log, reruns=1)
+        while run.process.poll() is None and not run.has("pid"):
             time.sleep(0.02)
         if is_stuck:
             make_unkillable(int((folder / "pid").read_text()))
         (folder / "ready").touch()
-        runner.wait(40)
+        run.finish(40)
         assert is_locked(folder / "lock"), f"nothing survived: {check}"
 
-    attempts = json.loads((folder / "out/verdict.json").read_text())["teams"][0]["attempts"]
-    groups = [attempt["group"] for attempt in attempts]
+    groups = [attempt["group"] for attempt in run.attempts()["ads"]]
     logged = (folder / "log").read_text()
-    if groups == ["still_running"] and "still running" in logged and "killed a" not in logged:
-        return None
-    return f"{groups} for stuck={is_stuck} ending={ending!r} start={start!r} output={output!r}"
+    assert groups == ["still_running"], groups
+    assert "still running" in logged and "killed a" not in logged, logged
 
 
 # Either the survivor is stuck, however its check ends, or its tracker is killed: while the check
@@ -85,8 +75,4 @@ cases = [
     for output in ["", "> /dev/null 2>&1"]
 ]
 
-with ThreadPoolExecutor(len(cases)) as pool:
-    tries = [pool.submit(try_case, number, *case) for number, case in enumerate(cases)]
-wrong = [each.result() for each in tries if each.result()]
-if wrong:
-    raise SystemExit("\n".join([f"{len(wrong)} of {len(cases)} cases went wrong:", *wrong]))
+run_at_once([(try_case, number, *case) for number, case in enumerate(cases)])
