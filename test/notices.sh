@@ -21,3 +21,18 @@ echo '(sleep 1; touch delivered) &' | register_flaky
 expect_exit 0 gate batch
 wait_for_file delivered
 [ "$(grep -c 'killed\|error' err)" = 0 ]
+
+step='a notice that fails is logged, and the verdicts stand'
+echo 'test -e a.tried || { touch a.tried; exec sleep 30; }' > a.sh
+echo 'test -e b.tried && exit 2; touch b.tried; exit 1' > b.sh
+echo 'echo x >> c.runs; test "$(wc -l < c.runs)" -eq 2' > c.sh
+register '"reruns": 2, "notify": ["false"]' \
+  "$(team a 1 '"sh", "a.sh"')" "$(team b 5 '"sh", "b.sh"')" "$(team c 5 '"sh", "c.sh"')"
+expect_exit 1 gate batch
+grep -qF "weren't told" err
+cmp - out <<'END'
+a  required  timed_out  (timed_out, passed, passed)
+b  required  crashed    (rejected, crashed)
+c  required  flaky      (rejected, passed, rejected)
+hold: blocked by a, b
+END

@@ -20,6 +20,12 @@ export REGION=eu
 expect_exit 0 gate batch.csv
 printf 'checking batch.csv for eu\nwarning\ndone\n' | cmp - results/ads.1.log
 
+step='a check that removes its own output leaves the run unfinished'
+echo 'echo checked; rm results/tidy.1.log' | register_script '"reruns": 0' 5 tidy
+expect_exit 3 gate batch.csv
+grep -qF tidy.1.log err
+[ ! -s out ]
+
 step='by default 20,000,000 bytes are kept, and a check that prints in a loop is stopped on time'
 register '"reruns": 0' "$(scripted full 30 'head -c 20000000 /dev/zero')" \
   "$(scripted over 30 'head -c 20000000 /dev/zero; echo done')" \

@@ -55,3 +55,33 @@ expect_exit 0 gate_into third --resume second batch
 rm -r second
 seq 10000000 | cmp - third/loud.1.log
 [ "$(cat loud.runs)" = x ]
+
+step='a batch that begins with a dash is resumed, and only a team whose variables changed runs'
+printf 'id,amount\n1,\n2,20\n' > ./-b.csv
+echo 'test "$1" = ./-b.csv || exit 2; test "$(grep -c ",$" "$1")" -le "$MAX_NULLS"' > nulls.sh
+register '"reruns": 0' \
+  "$(team same 5 '"sh", "nulls.sh"' '"env": {"MAX_NULLS": "1", "REGION": "eu"}')" \
+  "$(team changed 5 '"sh", "nulls.sh"' '"env": {"MAX_NULLS": "1"}')"
+expect_exit 0 gate_into dashed -- -b.csv
+cmp - out <<'END'
+same     required  passed  (passed)
+changed  required  passed  (passed)
+release
+END
+register '"reruns": 0' \
+  "$(team same 5 '"sh", "nulls.sh"' '"env": {"REGION": "eu", "MAX_NULLS": "1"}')" \
+  "$(team changed 5 '"sh", "nulls.sh"' '"env": {"MAX_NULLS": "0"}')"
+expect_exit 1 gate --resume dashed -- -b.csv
+cmp - out <<'END'
+same     required  passed    (passed) carried
+changed  required  rejected  (rejected)
+hold: blocked by changed
+END
+
+step="the earlier folder can't take the new results, or be used again"
+expect_exit 2 gate_into dashed/again --resume dashed -- -b.csv
+grep -qF 'inside the earlier folder' err
+[ ! -s out ]
+expect_exit 2 gate_into dashed -- -b.csv
+grep -qF "can't use the output folder" err
+[ ! -s out ]

@@ -15,6 +15,18 @@ echo name > bad.csv
 expect_exit 1 gate bad.csv
 grep -qF 'hold: blocked by ads' out
 
+step='a batch that changed is still held, and not left unfinished'
+echo 'echo 3,BAD >> "$1"; exit 1' | register_script '"reruns": 0' 5 ads
+expect_exit 1 gate bad.csv
+printf 'ads  required  rejected  (rejected)\nhold: blocked by ads\n' | cmp - out
+
+step='a team that is registered twice is refused'
+register '"reruns": 0' \
+  "$(team ads 5 '"true"')" "$(team billing 5 '"true"')" "$(team ads 5 '"true"' "$optional")"
+expect_exit 2 gate bad.csv
+grep -qF 'registered twice' err
+[ ! -s out ]
+
 step='a missing registry is refused'
 rm teams.json
 expect_exit 2 gate bad.csv
