@@ -1,10 +1,11 @@
 import system { FakeDisk, FakeLog }
+import ./samples
 import ./verdicts { Attempt }
 
 with Fs, Disk, FileInfo, FileControl = FakeDisk.new(), Log = FakeLog.new()
 
 const batch = Identity { location: "batch", id: "v1" }
-const ads = Team { name: "ads", owners: ["ann"], command: ["check"], timeout_seconds: 1m }
+const ads = samples.team("ads")
 
 // The run has one flaky team, whose two attempts each printed `output`.
 fn earlier_with(output: [u8]) -> EarlierResults {

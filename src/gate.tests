@@ -1,14 +1,10 @@
+import ./samples { ran, team }
 import ./verdicts { Ending }
 
-fn run_of(endings: [Ending], required: Bool = true) -> TeamRun {
-  TeamRun {
-    team: Team { name: "ads", owners: ["ann"], command: ["check"], timeout_seconds: 1m, required },
-    attempts: endings.map(ending => Attempt { ending, group: :exited, duration: 1s }),
-  }
-}
+const passed = ran(team("ads"), [:exited(0)])
 
 test "passed and flaky teams release the batch" {
-  expect decide([run_of([:exited(0)]), run_of([:exited(1), :exited(0)])]) == :release
+  expect decide([passed, ran(team("bi"), [:exited(1), :exited(0)])]) == :release
 }
 
 test "any other verdict holds the batch, but only if its team is required" {
@@ -18,6 +14,6 @@ test "any other verdict holds the batch, but only if its team is required" {
     [:timed_out, :exited(0)],
     [:exited(1), :exited(0), :killed_by_signal(11)],
   )
-  expect decide([run_of([:exited(0)]), run_of(endings)]) == :hold
-  expect decide([run_of([:exited(0)]), run_of(endings, required: false)]) == :release
+  expect decide([passed, ran(team("bi"), endings)]) == :hold
+  expect decide([passed, ran(team("bi", required: false), endings)]) == :release
 }

@@ -10,44 +10,18 @@ import server/scenarios {
   CommandResult, power_loss, read_file, remove_file, run_command, set_disk_fault, start_command,
   write_file, read_file_bytes, main_host,
 }
-import ./fake_launchers { failing, launch_in, launcher_path, launching }
+import ./fake_launchers {
+  crashes, failing, hangs, install, install_for_all, install_once, launcher_path, launches_of,
+  passes, rejects, starts,
+}
 import ./launcher { Launch }
 import ./registry { Team }
+import ./samples { team }
 import ./variables { Name, Value }
 
 with scenarios  // This lets helpers reach the scene's fakes too.
 
 const arguments = "--registry teams.json --out out s3://lake/batch-7"
-const passes = Script { steps: [:sleep(10s), :stdout("fine\n")] }
-const rejects = Script { code: 1, steps: [:sleep(10s), :stderr("a column is missing\n")] }
-const crashes = Script { code: 139 }
-const hangs = Script { steps: [:stdout("reading\n"), :sleep(24h)], ignores_signals: true }
-
-fn team(name: Str, required: Bool = true, limit: Duration = 1m) -> Team {
-  Team { name, owners: ["{name}@example.com"], command: [name], timeout_seconds: limit, required }
-}
-
-// Sets what a team's check does.
-fn install(name: Str, check: Script) { Exec.register(launcher_path, launching(check), [name]) }
-
-fn install_once(name: Str, check: Script) {
-  Exec.register_once(launcher_path, launching(check), [name])
-}
-
-// What each of a team's launchers was asked to run.
-fn launches_of(name: Str) -> List<Launch> {
-  var found = List<Launch>()
-  for index, words in Exec.calls {
-    if words == [launcher_path, name] { found.push(launch_in(Exec.stdin_of(index))) }
-  }
-
-  found
-}
-
-// Counts a team's attempts, or the runs of a notify command.
-fn starts(name: Str) -> Int {
-  Exec.calls.count(words => words == [launcher_path, name] or words[0] == name)
-}
 
 fn with_registry(registered: Registry, scene: fn()) {
   scenarios.run(main, autostart: false, files: [("teams.json", json.encode(registered))], scene)
@@ -509,7 +483,7 @@ test "a signal kills every group, and leaves no verdict" with scenarios {
 
 test "a signal while the checks are being started starts no more of them" with scenarios {
   with_teams(List.filled_by(60, index => team("t{index}")), () => {
-    Exec.register(launcher_path, launching(hangs))
+    install_for_all(hangs)
     process = start_command(arguments)
     scenarios.wait(30ms)
     started = Exec.calls.count(words => words[0] == launcher_path)

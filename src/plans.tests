@@ -1,12 +1,9 @@
+import ./samples { ran }
 import ./variables { Variables }
-import ./verdicts { Attempt, Ending, Group }
+import ./verdicts { Ending }
 
 const batch = Identity { location: "batch", digest: "file:00" }
-const ads = Team { name: "ads", owners: ["ann"], command: ["check"], timeout_seconds: 1m }
-
-fn ran(team: Team, endings: [Ending], group: Group = :exited) -> TeamRun {
-  TeamRun { team, attempts: endings.map(ending => Attempt { ending, group, duration: 1s }) }
-}
+const ads = samples.team("ads")
 
 fn plan_one(team: Team, before: TeamRun) -> TeamRun {
   plan([team], batch, SavedRun { batch, runs: [before] }, "first")[0]
@@ -33,7 +30,7 @@ test "a team is carried if it accepted the batch, or is optional today" {
 
 test "a team whose command or time limit has changed runs again, even if it's optional" {
   changed = each(
-    Team { ..ads, command: ["check", ""] },
+    Team { ..ads, command: ["ads", ""] },
     Team { ..ads, timeout_seconds: 1m + each(1ms, -1ms) },
   )
   team = Team { ..changed, required: each(true, false) }
@@ -49,7 +46,7 @@ test "a team is only carried with the same variables, even if it's optional" {
 }
 
 test "teams are matched by name, and listed as they are today" {
-  [a, b, c] = ["a", "b", "c"].map(name => Team { ..ads, name }) else panic("there are three")
+  [a, b, c] = ["a", "b", "c"].map(name => samples.team(name)) else panic("there are three")
   earlier = SavedRun { batch, runs: [ran(a, [:exited(0)]), ran(b, [:exited(2)], :still_running)] }
   planned = plan([c, a], batch, earlier, "first")
   expect planned.size == 2 and planned[0] == TeamRun { team: c }

@@ -1,4 +1,5 @@
 import ./registry { Team }
+import ./samples { ran, team }
 import ./verdicts { Attempt }
 
 test "the saved verdict has each attempt, and names its output" {
@@ -68,15 +69,13 @@ test "the saved verdict has each attempt, and names its output" {
 }
 
 test "a carried team's line ends with one space and the word, however long the others are" {
-  team = Team { name: "billing", owners: ["ann"], command: ["check"], timeout_seconds: 1m }
-  pass = Attempt { ending: :exited(0), group: :exited, duration: 1s }
   runs: List<TeamRun> = [
-    TeamRun { team, attempts: [pass], carried_from: "first", earlier_verdict: :passed },
     TeamRun {
-      team: Team { ..team, name: "ads" },
-      attempts: [Attempt { ..pass, ending: :exited(1) }, pass],
-      earlier_verdict: :crashed,
+      ..ran(team("billing"), [:exited(0)]),
+      carried_from: "first",
+      earlier_verdict: :passed,
     },
+    TeamRun { ..ran(team("ads"), [:exited(1), :exited(0)]), earlier_verdict: :crashed },
   ]
 
   expect Report(Identity { location: "batch" }, runs).summary() == """

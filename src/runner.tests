@@ -2,21 +2,14 @@
 import exec { FakeExec, FakeStreams, Orphan, Script, Scripts }
 import io
 import system { FakeDisk, FakeLog }
-import ./fake_launchers { launcher_path, launching }
-import ./registry { Registry, Team }
+import ./fake_launchers { hangs, install_for_all, install_once }
+import ./registry { Registry }
+import ./samples { team }
 
 with Exec, Scripts = FakeExec.new(),
   Net = FakeStreams.new(),
   Fs, Disk, FileInfo, FileControl = FakeDisk.new(),
   Log = FakeLog.new()
-
-const hangs = Script { steps: [:sleep(24h)], ignores_signals: true }
-
-fn team(name: Str, limit: Duration) -> Team {
-  Team { name, owners: ["ann"], command: ["check"], timeout_seconds: limit }
-}
-
-fn install(check: Script) { Exec.register(launcher_path, launching(check)) }
 
 fn run_registry(registered: Registry) -> List<TeamRun> {
   planned = registered.teams.map(listed => TeamRun { team: listed })
@@ -30,26 +23,26 @@ fn run_registry(registered: Registry) -> List<TeamRun> {
 }
 
 fn run_one_team(reruns: Size) -> TeamRun {
-  run_registry(Registry { reruns, teams: [team("ads", 1m)] })[0]
+  run_registry(Registry { reruns, teams: [team("ads")] })[0]
 }
 
 // Starting and ending a fake check take a few milliseconds.
 fn took(attempt: Attempt, time: Duration) -> Bool { time <= attempt.duration < time + 50ms }
 
 test "a hung group gets SIGTERM at its limit" {
-  install(Script { ..hangs, ignores_signals: false })
+  install_for_all(Script { ..hangs, ignores_signals: false })
   expect took(run_one_team(reruns: 0).attempts[0], 1m)
   expect Exec.signals[0] == :term
 }
 
 test "a group that ignores SIGTERM gets SIGKILL 2 seconds later, in every attempt" {
-  install(hangs)
+  install_for_all(hangs)
   expect run_one_team(reruns: 1).attempts.count(attempt => took(attempt, 1m + 2s)) == 2
   expect Exec.signals.filter(signal => signal != :cont) == [:term, :kill, :term, :kill]
 }
 
 test "a hung attempt's group is killed, and has ended, before its rerun starts" {
-  install(hangs)
+  install_for_all(hangs)
   run = run_one_team(reruns: 2)
   expect run.attempts.map(attempt => (attempt.ending, attempt.group))
     == List.filled(3, (:timed_out, :killed))
@@ -68,21 +61,21 @@ test "a hung attempt's group is killed, and has ended, before its rerun starts" 
 
 // A fake check can't leave a process behind, so test/leftovers.sh tries the wait itself.
 test "what an attempt leaves behind is given exactly 2 seconds" {
-  install(Script { code: 1 })
+  install_for_all(Script { code: 1 })
   _ = run_one_team(reruns: 1)
   expect Exec.start_settings.count(options => options.group is :tree(wait) and wait == 2s) == 2
 }
 
 test "a pass after a hang still blocks the release" {
-  install(Script {})
-  Exec.register_once(launcher_path, launching(hangs))
+  install_for_all(Script {})
+  install_once("ads", hangs)
   run = run_one_team(reruns: 1)
   expect run.attempts.map(attempt => attempt.outcome()) == [:timed_out, :passed]
   expect run.blocks_release()
 }
 
 test "a group that's still running 10 seconds after SIGKILL isn't rerun" {
-  install(hangs)
+  install_for_all(hangs)
   for _ in 0..3 { Exec.signal.answer_next(:done) }  // SIGTERM, SIGCONT and SIGKILL do nothing.
   run = run_one_team(reruns: 2)
   expect run.attempts.map(attempt => (attempt.ending, attempt.group))
@@ -92,7 +85,7 @@ test "a group that's still running 10 seconds after SIGKILL isn't rerun" {
 }
 
 test "an attempt that got SIGKILL isn't rerun if an orphan is running, or may be" {
-  install(hangs)
+  install_for_all(hangs)
   Exec.adopted.answer_next(:ok([7]))
   Exec.adopted.answer_next(:ok([7]))
   Exec.adopted.answer_next(each(:ok([7, 8]), :failed(:busy)))
@@ -100,7 +93,7 @@ test "an attempt that got SIGKILL isn't rerun if an orphan is running, or may be
 }
 
 test "an orphan is found even if its parent exits while the runner looks" {
-  install(hangs)
+  install_for_all(hangs)
   (run, _) = tasks.all(
     () => run_one_team(reruns: 1),
     () => {
@@ -117,8 +110,8 @@ test "an orphan is found even if its parent exits while the runner looks" {
 }
 
 test "an orphan counts against an attempt whose tracker was dying when it was first seen" {
-  teams = [team("other", 10s), team("owner", 10s + each(10ms, 400ms))]
-  install(hangs)
+  teams = [team("other", limit: 10s), team("owner", limit: 10s + each(10ms, 400ms))]
+  install_for_all(hangs)
   (runs, _) = tasks.all(
     () => run_registry(Registry { reruns: 1, teams }),
     () => {
@@ -132,8 +125,8 @@ test "an orphan counts against an attempt whose tracker was dying when it was fi
 
 test "an orphan only counts against an attempt that had ended when it was first seen" {
   // The owner's attempt is killed after 12 seconds. The other team's end before that, or after it.
-  teams = [team("owner", 10s), team("other", each(1s, 3s, 8s, 11s, 1m))]
-  install(hangs)
+  teams = [team("owner", limit: 10s), team("other", limit: each(1s, 3s, 8s, 11s, 1m))]
+  install_for_all(hangs)
   (runs, _) = tasks.all(
     () => run_registry(Registry { reruns: 2, teams }),
     () => {
@@ -148,26 +141,26 @@ test "an orphan only counts against an attempt that had ended when it was first 
 
 // A fake start takes a few milliseconds, so the first checks end before the last have started.
 test "a time limit is enforced while other checks are still being started" {
-  install(Script { steps: [:sleep(200ms)] })
-  teams = List.filled_by(100, index => team("t{index}", 20ms))
+  install_for_all(Script { steps: [:sleep(200ms)] })
+  teams = List.filled_by(100, index => team("t{index}", limit: 20ms))
   runs = run_registry(Registry { reruns: 0, teams })
   expect runs.count(run => run.verdict() is :timed_out) == 100
   expect runs[0].attempts[0].group is :killed
 }
 
 test "a long tail is written in pieces, since no check is watched during a write" {
-  install(Script { steps: [:stdout("x".repeat(7_000_000))] })
-  registered = Registry { reruns: 0, max_output_bytes: 6_000_000, teams: [team("loud", 1m)] }
+  install_for_all(Script { steps: [:stdout("x".repeat(7_000_000))] })
+  registered = Registry { reruns: 0, max_output_bytes: 6_000_000, teams: [team("loud")] }
   runs = run_registry(registered)
   expect runs[0].attempts[0].bytes_left_out == 1_000_000
   expect Disk.write_at.calls.all(call => call.args.data.size <= 1 << 20)
 }
 
 test "a carried team isn't run, though it has reruns left, and its outputs are still verified" {
-  install(Script {})
+  install_for_all(Script {})
   rejection = Attempt { ending: :exited(1), group: :exited, duration: 1s, output_bytes: 3 }
-  carried = TeamRun { team: team("old", 1m), attempts: [rejection], carried_from: "first" }
-  planned: List<TeamRun> = [carried, TeamRun { team: team("new", 1m) }]
+  carried = TeamRun { team: team("old"), attempts: [rejection], carried_from: "first" }
+  planned: List<TeamRun> = [carried, TeamRun { team: team("new") }]
   results = Results.create("out")
   results.create_output("old", 1).add("no\n")
   runs = run_checks(planned, 5, 100, "batch", results)

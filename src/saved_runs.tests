@@ -1,17 +1,13 @@
 import ./registry { CommandLine, TimeLimit }
+import ./samples { ran }
 import ./verdicts { Verdict }
 
 const batch = Identity { location: "batch", digest: "file:00" }
-
-fn run_with(name: Str, codes: [Int]) -> TeamRun {
-  TeamRun {
-    team: Team { name, owners: ["ann"], command: ["check"], timeout_seconds: 1m },
-    attempts: codes.map(code => Attempt { ending: :exited(code), group: :exited, duration: 1s }),
-  }
-}
+const ads = samples.team("ads")
+const bi = samples.team("bi")
 
 fn held_run() -> Text {
-  Report(batch, [run_with("ads", [0]), run_with("bi", [1, 2])]).to_json()
+  Report(batch, [ran(ads, [:exited(0)]), ran(bi, [:exited(1), :exited(2)])]).to_json()
 }
 
 test "whatever was saved is read back, unless it doesn't identify its batch" (
@@ -25,10 +21,10 @@ test "whatever was saved is read back, unless it doesn't identify its batch" (
   earlier_verdict: Verdict?,
   env_hash: Text?,
 ) {
-  team = Team { name: "ads", owners: ["ann"], command, timeout_seconds, required }
+  team = Team { ..ads, command, timeout_seconds, required }
   runs: List<TeamRun> = [
     TeamRun { team, attempts: [first] + reruns, carried_from, earlier_verdict, env_hash },
-    run_with("bi", [0]),
+    ran(bi, [:exited(0)]),
   ]
   source = Report(given, runs).to_json()
   if given.id is none and given.digest is none {
@@ -71,7 +67,7 @@ test "a verdict has to follow from its attempts" {
     ("exited with 2", "exited with 0"),
   )
   expect parse(held_run().replace(right, wrong)) fails Unusable.wrong_verdict("bi")
-  expect parse(Report(batch, [run_with("bi", [])]).to_json()) fails Unusable.wrong_verdict("bi")
+  expect parse(Report(batch, [ran(bi, [])]).to_json()) fails Unusable.wrong_verdict("bi")
 }
 
 test "a file whose other parts disagree is damaged" {
@@ -80,7 +76,7 @@ test "a file whose other parts disagree is damaged" {
     held_run().replace("ads.1.log", each("bi.1.log", "../ads.1.log")),
     held_run().replace("exited with 2", "went wrong"),
     Report(batch, []).to_json(),
-    Report(batch, [run_with("ads", [0]), run_with("ads", [1])]).to_json(),
+    Report(batch, [ran(ads, [:exited(0)]), ran(ads, [:exited(1)])]).to_json(),
   )
   expect parse(source) fails Unusable.inconsistent
 }

@@ -1,6 +1,4 @@
-fn attempts(endings: [Ending]) -> List<Attempt> {
-  endings.map(ending => Attempt { ending, group: :exited, duration: 1s })
-}
+import ./samples { attempts }
 
 test "passes and rejections decide a verdict" {
   expect verdict_of(attempts([:exited(0)])) == :passed
