@@ -21,13 +21,61 @@ import ./variables { Name, Value }
 
 with scenarios  // This lets helpers reach the scene's fakes too.
 
-const arguments = "--registry teams.json --out out s3://lake/batch-7"
+pub const arguments = "--registry teams.json --out out s3://lake/batch-7"
 
-fn with_registry(registered: Registry, scene: fn()) {
+// Plays a scene on a machine whose only file is this registry, as teams.json.
+pub fn with_registry(registered: Registry, scene: fn()) {
   scenarios.run(main, autostart: false, files: [("teams.json", json.encode(registered))], scene)
 }
 
-fn with_teams(teams: [Team], scene: fn()) { with_registry(Registry { reruns: 0, teams }, scene) }
+pub fn with_teams(teams: [Team], scene: fn()) {
+  with_registry(Registry { reruns: 0, teams }, scene)
+}
+
+pub fn register(registered: Registry) { write_file("teams.json", json.encode(registered)) }
+
+// Runs on the file or the folder called `batch`.
+pub fn run_into(out: Str, options: Str = "") -> CommandResult {
+  run_command("--registry teams.json --out {out} {options} batch")
+}
+
+pub fn text_of(path: Str) -> Text { read_file(path) else panic("there's no {path}") }
+
+pub fn replace_in(path: Str, from: Str, to: Str) {
+  expect text_of(path).contains(from)
+  write_file(path, text_of(path).replace(from, to))
+}
+
+// The verdict of a run with `--out out`.
+pub fn saved_report() -> Report { json.decode_strict<Report>(text_of("out/verdict.json")) }
+
+// A folder that's missing has none.
+pub fn files_in(folder: Path) -> List<(Text, List<u8>)> {
+  main_host().run_function(() => {
+    names = io.list_names(folder) catch io.Error { reason: :missing, .. } { [] }
+    names.map(name => (name, io.read("{folder}/{name}")))
+  })
+}
+
+// Runs on teams.json with these words. That has to be refused, start nothing and change nothing,
+// though it may leave its `--out` as an empty folder.
+pub fn expect_refusal(words: Str, reason: Str) {
+  calls = Exec.calls.size
+  before = all_but_top_folders()
+  run = run_command("--registry teams.json {words}")
+  expect run.exit_code == 2 and run.stdout == "" and run.stderr.contains(reason)
+  expect Exec.calls.size == calls and all_but_top_folders() == before
+}
+
+// Every name below the working folder, with its bytes if it's a file.
+fn all_but_top_folders() -> List<(Text, List<u8>)> {
+  main_host().run_function(() => {
+    io
+      .walk(".", _ => true)
+      .filter(entry => entry.stat.kind is not :folder or entry.name.has('/'))
+      .map(entry => (entry.name, if entry.stat.kind is :file { io.read(entry.path) } else { [] }))
+  })
+}
 
 test "every check gets the batch's location, and they all run at once" with scenarios {
   with_teams([Team { ..team("ads"), command: ["ads", "--strict"] }, team("billing")], () => {
@@ -86,8 +134,7 @@ test "a bad registry, folder or location starts no check" with scenarios {
       stderr: "consumer-gate: can't use the registry: no team is registered\n",
     }
 
-    registered = read_file("teams.json") else panic("the scene has a registry")
-    write_file("zero.json", registered.replace("20000000", "0"))
+    write_file("zero.json", text_of("teams.json").replace("20000000", "0"))
     refused = run_command("--registry zero.json --out out batch")
     expect refused.exit_code == 2 and refused.stderr.contains("max_output_bytes")
 
@@ -129,7 +176,7 @@ test "results that have a partition's name without ./ can't be resumed" with sce
     expect run_command("--registry teams.json --out again --resume first dt=1/part.csv").stdout
       == "ads  required  passed  (passed) carried\nrelease\n"
 
-    edit_verdict("./dt=1", "dt=1")
+    replace_in("first/verdict.json", "./dt=1", "dt=1")
     expect_refusal("--out out --resume first dt=1/part.csv", "the location differs")
   })
 }
@@ -153,7 +200,7 @@ test "an option that's given twice is refused, however it's written" with scenar
   again = "{name}{each(" ", "=")}{each(value, other)}"
   with_teams([team("ads")], () => {
     install("ads", passes)
-    write_file("lax.json", read_file("teams.json") else panic("the scene has a registry"))
+    write_file("lax.json", text_of("teams.json"))
     expect run_command("--registry teams.json --out first --batch-id v1 s3://lake").exit_code == 0
     once = "--out out --resume first --batch-id v1"
     for words in ["{again} {once} s3://lake", "{once} s3://lake {again}"] {
@@ -190,8 +237,7 @@ test "a misspelled batch is refused, though its check would pass it" with scenar
 test "a name that's too long for a file is refused before any check starts" with scenarios {
   with_teams([team("ads"), team("other", required: false)], () => {
     for name in ["ads", "other"] { install(name, passes) }
-    registered = read_file("teams.json") else panic("the scene has a registry")
-    write_file("teams.json", registered.replace(`"name":"other"`, "\"name\":\"{"x".repeat(250)}\""))
+    replace_in("teams.json", `"name":"other"`, "\"name\":\"{"x".repeat(250)}\"")
     expect run_command(arguments).exit_code == 2
     expect starts("ads") == 0
   })
@@ -245,10 +291,6 @@ test "each attempt's outcome is logged, and so is each group that was killed" wi
 
       """
   })
-}
-
-fn saved_report() -> Report {
-  json.decode_strict<Report>(read_file("out/verdict.json") else panic("no verdict was saved"))
 }
 
 test "the verdict identifies the batch as it was before any check started" with scenarios {
@@ -686,12 +728,6 @@ test "a notify command that fails or hangs is logged, and the batch is released"
   })
 }
 
-fn register(registered: Registry) { write_file("teams.json", json.encode(registered)) }
-
-fn run_into(out: Str, options: Str = "") -> CommandResult {
-  run_command("--registry teams.json --out {out} {options} batch")
-}
-
 fn held_teams() -> List<Team> {
   [team("a"), team("b"), team("c"), team("d", required: false)]
 }
@@ -806,33 +842,13 @@ test "a batch that can't be read is resumed by its id, and no check need run" wi
   })
 }
 
-fn files_in(folder: Path) -> List<(Text, List<u8>)> {
-  main_host().run_function(() => {
-    names = io.list_names(folder) catch io.Error { reason: :missing, .. } { [] }
-    names.map(name => (name, io.read("{folder}/{name}")))
-  })
-}
-
-fn expect_refusal(words: Str, reason: Str) {
-  calls = Exec.calls.size
-  earlier = files_in("first")
-  run = run_command("--registry teams.json {words}")
-  expect run.exit_code == 2 and run.stdout == "" and run.stderr.contains(reason)
-  expect Exec.calls.size == calls and files_in("out").is_empty() and files_in("first") == earlier
-}
-
 const resumes_first = "--out out --resume first batch"
-
-fn edit_verdict(from: Str, to: Str) {
-  saved = read_file("first/verdict.json") else panic("the first run has ended")
-  write_file("first/verdict.json", saved.replace(from, to))
-}
 
 test "a verdict that's missing, damaged or wrong is refused" with scenarios {
   with_held_run(() => {
-    edit_verdict(`"verdict": "crashed"`, `"verdict": "passed"`)
+    replace_in("first/verdict.json", `"verdict": "crashed"`, `"verdict": "passed"`)
     expect_refusal(resumes_first, "doesn't follow from its attempts")
-    edit_verdict("]", "")
+    replace_in("first/verdict.json", "]", "")
     expect_refusal(resumes_first, "verdict.json is damaged")
     remove_file("first/verdict.json")
     expect_refusal(resumes_first, "verdict.json")
@@ -881,7 +897,7 @@ test "an output that's gone or has another size is refused, if it's to be carrie
 
 test "a team that would run beside its earlier group is refused" with scenarios {
   with_held_run(() => {
-    edit_verdict(`"group": "exited"`, `"group": "still_running"`)
+    replace_in("first/verdict.json", `"group": "exited"`, `"group": "still_running"`)
     expect_refusal(resumes_first, "still_running")
 
     // The report is carried along with the team.
@@ -1061,8 +1077,7 @@ test "a bad env starts no check, even if its team is optional" with scenarios {
   (good, bad) = each(("MAX_NULLS", "MAX=NULLS"), (`"hunter2"`, each("0", `"hunter2\u0000"`)))
   teams = [team("a"), Team { ..team_with("b", [("MAX_NULLS", "hunter2")]), required: false }]
   with_teams(teams, () => {
-    registered = read_file("teams.json") else panic("the scene has a registry")
-    write_file("teams.json", registered.replace(good, bad))
+    replace_in("teams.json", good, bad)
     run = run_command(arguments)
     expect run.exit_code == 2 and run.stdout == "" and starts("a") + starts("b") == 0
     expect run.stderr.contains("env") and not run.stderr.contains("hunter2")
