@@ -2,13 +2,12 @@
 import exec { Script, ScriptStep }
 import file_details
 import json
-import sim
 import system { FsError }
 import tasks
 import unix { SignalKind }
 import server/scenarios {
-  CommandResult, power_loss, read_file, remove_file, run_command, set_disk_fault, start_command,
-  write_file, read_file_bytes, main_host,
+  CommandResult, main_host, power_loss, read_file, read_file_bytes, remove_file, run_command,
+  set_disk_fault, start_command, write_file,
 }
 import ./fake_launchers {
   crashes, failing, hangs, install, install_for_all, install_once, launcher_path, launches_of,
@@ -16,8 +15,10 @@ import ./fake_launchers {
 }
 import ./launcher { Launch }
 import ./registry { Team }
+import ./report { Report }
 import ./samples { team }
 import ./variables { Name, Value }
+import ./end_to_end/model { Behavior, Plan, Reruns, expected_outcomes, expected_verdict }
 
 with scenarios  // This lets helpers reach the scene's fakes too.
 
@@ -126,48 +127,6 @@ test "each team has its own time limit, and an optional one blocks nothing" with
   })
 }
 
-test "a bad registry, folder or location starts no check" with scenarios {
-  with_teams([team("ads")], () => {
-    write_file("empty.json", `{"reruns": 1, "teams": []}`)
-    expect run_command("--registry empty.json --out out batch") == CommandResult {
-      exit_code: 2,
-      stderr: "consumer-gate: can't use the registry: no team is registered\n",
-    }
-
-    write_file("zero.json", text_of("teams.json").replace("20000000", "0"))
-    refused = run_command("--registry zero.json --out out batch")
-    expect refused.exit_code == 2 and refused.stderr.contains("max_output_bytes")
-
-    expect run_command("--registry missing.json --out out batch").exit_code == 2
-    expect run_command("--registry teams.json --out out ''").exit_code == 2
-    write_file("out/verdict.json", "from an earlier run")
-    expect run_command(arguments).exit_code == 2
-    expect starts("ads") == 0
-  })
-}
-
-test "a batch that's named like a request for help isn't released" with scenarios {
-  with_teams([team("ads")], () => {
-    install("ads", rejects)
-    expect run_command("--registry teams.json --out out {each("-h", "--help")}").exit_code == 2
-  })
-}
-
-test "a check is given the batch that was named, and never as an option or an assignment"
-    with scenarios {
-  start = each("", "./", "/data/", "s3://lake/", "@stage/", "-", "--")
-  location = start + each("h", "help", "version=2", "-7", "dev/stdin", "dt=1/part", "lake/dt=1")
-  with_teams([team("ads")], () => {
-    install("ads", passes)
-    if not location.contains(":/") { write_file(location.trim_prefix("./"), "id") }
-    expect run_command("--registry teams.json --out out -- {location}").exit_code == 0
-    given = saved_report().batch
-    expect launches_of("ads")[0].batch == given and not given.starts_with("-")
-    is_misread = location.starts_with("-") or location is "version=2" | "dt=1/part"
-    expect given == if is_misread { "./{location}" } else { location }
-  })
-}
-
 test "results that have a partition's name without ./ can't be resumed" with scenarios {
   with_teams([team("ads")], () => {
     install("ads", passes)
@@ -178,76 +137,6 @@ test "results that have a partition's name without ./ can't be resumed" with sce
 
     replace_in("first/verdict.json", "./dt=1", "dt=1")
     expect_refusal("--out out --resume first dt=1/part.csv", "the location differs")
-  })
-}
-
-test "a stream of the runner's, which no check can read, is refused as a batch" with scenarios {
-  location = each("-", "/dev/stdin", "/dev/fd/0", "/dev/fd/63", "/proc/self/fd/11")
-  with_teams([team("ads")], () => {
-    install("ads", passes)
-    expect run_command("--registry teams.json --out out {location}").exit_code == 2
-    expect starts("ads") == 0
-  })
-}
-
-test "an option that's given twice is refused, however it's written" with scenarios {
-  (name, value, other): (Str, Str, Str) = each(
-    ("--registry", "teams.json", "lax.json"),
-    ("--out", "out", "other"),
-    ("--resume", "first", "second"),
-    ("--batch-id", "v1", "v2"),
-  )
-  again = "{name}{each(" ", "=")}{each(value, other)}"
-  with_teams([team("ads")], () => {
-    install("ads", passes)
-    write_file("lax.json", text_of("teams.json"))
-    expect run_command("--registry teams.json --out first --batch-id v1 s3://lake").exit_code == 0
-    once = "--out out --resume first --batch-id v1"
-    for words in ["{again} {once} s3://lake", "{once} s3://lake {again}"] {
-      expect_refusal(words, "{name} was given more than once")
-      expect files_in("other").is_empty()
-    }
-  })
-}
-
-test "what follows -- is the batch, and nothing more may follow" with scenarios {
-  with_teams([team("ads")], () => {
-    install("ads", passes)
-    write_file("--out", "id")
-    expect_refusal("--out out -- --out other", "too many arguments")
-    expect run_command("--registry teams.json --out out -- --out").exit_code == 0
-    expect saved_report().batch == "./--out"
-  })
-}
-
-test "a misspelled batch is refused, though its check would pass it" with scenarios {
-  with_teams([team("ads")], () => {
-    install("ads", passes)
-    write_file("batch.csv", "id,state\n1,BAD\n")
-    id = each("", "--batch-id v1")
-    for path in ["bacth.csv", "batch.csv/below", "s3:lake", "/lake/orders"] {
-      expect_refusal("--out out {id} {path}", "can't find {path}")
-    }
-
-    // The run's own folder is no stand-in for it.
-    expect_refusal("--out out {id} out", "can't find out")
-  })
-}
-
-test "a name that's too long for a file is refused before any check starts" with scenarios {
-  with_teams([team("ads"), team("other", required: false)], () => {
-    for name in ["ads", "other"] { install(name, passes) }
-    replace_in("teams.json", `"name":"other"`, "\"name\":\"{"x".repeat(250)}\"")
-    expect run_command(arguments).exit_code == 2
-    expect starts("ads") == 0
-  })
-}
-
-test "of two runs that are given one folder, only one uses it" with scenarios {
-  with_teams([team("ads")], () => {
-    install("ads", passes)
-    expect tasks.map_index(2, _ => run_command(arguments).exit_code).sorted() == [0, 2]
-    expect read_file("out/ads.1.log") == "fine\n"
   })
 }
 
@@ -293,123 +182,7 @@ test "each attempt's outcome is logged, and so is each group that was killed" wi
   })
 }
 
-test "the verdict identifies the batch as it was before any check started" with scenarios {
-  with_teams([team("ads")], () => {
-    install("ads", rejects)
-    write_file("batch", "abc")
-    process = start_command("--registry teams.json --out out batch")
-    scenarios.wait(5s)
-    write_file("batch", "fixed")
-    expect process.wait_for_exit(10s) == 1 and saved_report().batch_id is none
-    expect saved_report().batch_digest
-      == "file:ba7816bf8f01cfea414140de5dae2223b00361a396177a9cb410ff61f20015ad"
-  })
-}
-
-test "a batch that changes during the run isn't released, and no owner is told" with scenarios {
-  with_registry(Registry { reruns: 1, notify: ["tell"], teams: [team("a"), team("b")] }, () => {
-    install("a", passes)
-    Exec.register("tell", passes)
-    install_once("a", rejects)
-    install("b", Script { steps: [:sleep(50s)] })
-    write_file("batch.csv", "id,state\n1,ok\n")
-    process = start_command("--registry teams.json --out out batch.csv")
-    scenarios.wait(30s)
-    write_file("batch.csv", "id,state\n1,ok\n2,BAD\n")
-    expect process.wait_for_exit(1m) == 3 and process.stderr().contains("the batch changed")
-    expect process.stdout() == "" and read_file("out/verdict.json") is none
-    expect starts("tell") == 0 and not process.stderr().contains("is flaky")
-  })
-}
-
-table Part | path: Str {
-  top      | "batch/a"
-  hidden   | "batch/.a"
-  below    | "batch/part/a"
-  linked   | "store/a"
-  like_out | "batch/part/out/a.1.log"
-}
-
-// What a producer may do to a batch. `jam` adds a link that leads nowhere.
-type Edit = write(Part, Bool) | remove(Part) | jam
-type Edits = List<Edit> where it.size <= 3
-
-test "a batch is only released if it ends as it began, and a hold is always saved" (
-  edits: Edits,
-  is_good: Bool,
-  has_id: Bool,
-  is_out_inside: Bool,
-) with scenarios {
-  with_teams([team("a")], () => {
-    install("a", if is_good { passes } else { rejects })
-    at_first = Map.of([Part.top, :below, :linked], part => (part, true))
-    for part, flag in at_first { write_file(part.path, "{flag}") }
-    main_host().run_function(() => file_details.make_symlink("../store", "batch/link"))
-
-    out = if is_out_inside { "batch/new/out" } else { "out" }
-    id = if has_id { "--batch-id v1" } else { "" }
-    process = start_command("--registry teams.json --out {out} {id} batch")
-    var at_last = copy at_first
-    for number, change in edits {
-      scenarios.wait(2s)
-      match change {
-        :write(part, flag) => {
-          write_file(part.path, "{flag}")
-          at_last[part] = flag
-        }
-        :remove(part) => if at_last.swap_remove(part) is not none { remove_file(part.path) }
-        :jam => main_host().run_function(() => file_details.make_symlink("no", "batch/{number}"))
-      }
-    }
-
-    is_same = at_last == at_first and not edits.has(:jam)
-    exit_code = if not is_good { 1 } else if is_same or has_id { 0 } else { 3 }
-    expect process.wait_for_exit(1m) == exit_code
-    expect (read_file("{out}/verdict.json") is none) == (exit_code == 3)
-  })
-}
-
-test "an id stands in for the contents, and is never empty" with scenarios {
-  with_teams([team("ads")], () => {
-    install("ads", passes)
-    write_file("batch", "abc")
-    expect run_command("--registry teams.json --out out --batch-id '' batch").exit_code == 2
-    expect run_command("--registry teams.json --out out --batch-id v1 batch").exit_code == 0
-    expect saved_report().batch_id == "v1" and saved_report().batch_digest is none
-  })
-}
-
-// What a check does in one attempt, and the outcome that this has to get.
-table Behavior | code: Int | run_time: Duration | outcome: Str {
-  pass         | 0         | 5s                 | "passed"
-  slow_pass    | 0         | 50s                | "passed"
-  reject       | 1         | 5s                 | "rejected"
-  slow_reject  | 1         | 50s                | "rejected"
-  crash        | 2         | 5s                 | "crashed"
-  hang         | 0         | 1h                 | "timed_out"
-}
-
-data Plan { required: Bool, behaviors: [Behavior; 3] }
 type Plans = List<Plan> where 1 <= it.size <= 4
-type Reruns = Int where 0 <= it <= 2
-
-fn expected_outcomes(plan: Plan, reruns: Int) -> List<Text> {
-  var outcomes = List<Text>()
-  for behavior in plan.behaviors[..reruns + 1] {
-    outcomes.push(behavior.outcome)
-    if outcomes == ["passed"] or behavior is :crash { break }
-  }
-
-  outcomes
-}
-
-fn expected_verdict(outcomes: [Text]) -> Text {
-  for failure in ["crashed", "timed_out"] {
-    if outcomes.has(failure) { return failure }
-  }
-
-  if outcomes.has("passed") and outcomes.has("rejected") { "flaky" } else { outcomes[0] }
-}
 
 test "the verdict matches a simple model" (plans: Plans, reruns: Reruns) with scenarios {
   teams = List.filled_by(plans.size, index => team("t{index}", plans[index].required))
