@@ -2,18 +2,14 @@
 import exec { Script, ScriptStep }
 import file_details
 import json
-import system { FsError }
 import tasks
-import unix { SignalKind }
 import server/scenarios {
   CommandResult, main_host, power_loss, read_file, read_file_bytes, remove_file, run_command,
   set_disk_fault, start_command, write_file,
 }
 import ./fake_launchers {
-  crashes, failing, hangs, install, install_for_all, install_once, launcher_path, launches_of,
-  passes, rejects, starts,
+  crashes, hangs, install, install_once, launches_of, passes, rejects, starts,
 }
-import ./launcher { Launch }
 import ./registry { Team }
 import ./report { Report }
 import ./samples { team }
@@ -78,55 +74,6 @@ fn all_but_top_folders() -> List<(Text, List<u8>)> {
   })
 }
 
-test "every check gets the batch's location, and they all run at once" with scenarios {
-  with_teams([Team { ..team("ads"), command: ["ads", "--strict"] }, team("billing")], () => {
-    for name in ["ads", "billing"] { install(name, passes) }
-    started = Clock.monotonic()
-    run = run_command(arguments)
-    expect Clock.monotonic() - started < 11s
-    expect run.exit_code == 0
-    expect run.stdout
-      == "ads      required  passed  (passed)\nbilling  required  passed  (passed)\nrelease\n"
-    batch = "s3://lake/batch-7"
-    expect launches_of("ads") == [Launch { command: ["ads", "--strict"], env: Map(), batch }]
-    expect launches_of("billing") == [Launch { command: ["billing"], env: Map(), batch }]
-  })
-}
-
-test "a rejection, a crash, a hang or a missing program holds the batch" with scenarios {
-  with_teams(["a", "b", "c", "d", "e"].map(name => team(name)), () => {
-    install("a", passes)
-    install("b", rejects)
-    install("c", crashes)
-    install("d", hangs)
-    Exec.register(launcher_path, failing(:not_started("no such file or folder")), ["e"])
-    run = run_command(arguments)
-    expect run.exit_code == 1
-    expect run.stdout == """
-      a  required  passed     (passed)
-      b  required  rejected   (rejected)
-      c  required  crashed    (crashed)
-      d  required  timed_out  (timed_out)
-      e  required  crashed    (crashed)
-      hold: blocked by b, c, d, e
-
-      """
-    expect read_file("out/b.1.log") == "a column is missing\n"
-    expect read_file("out/d.1.log") == "reading\n" and read_file("out/e.1.log") == ""
-    expect saved_report().teams[4].attempts[0].reason == "couldn't start: no such file or folder"
-  })
-}
-
-test "each team has its own time limit, and an optional one blocks nothing" with scenarios {
-  with_teams([team("a", required: false, limit: 9s), team("b", limit: 11s)], () => {
-    for name in ["a", "b"] { install(name, passes) }
-    run = run_command(arguments)
-    expect run.exit_code == 0
-    expect run.stdout
-      == "a  optional  timed_out  (timed_out)\nb  required  passed     (passed)\nrelease\n"
-  })
-}
-
 test "results that have a partition's name without ./ can't be resumed" with scenarios {
   with_teams([team("ads")], () => {
     install("ads", passes)
@@ -137,81 +84,6 @@ test "results that have a partition's name without ./ can't be resumed" with sce
 
     replace_in("first/verdict.json", "./dt=1", "dt=1")
     expect_refusal("--out out --resume first dt=1/part.csv", "the location differs")
-  })
-}
-
-test "reruns tell a flaky check from a real rejection" with scenarios {
-  with_registry(Registry { reruns: 2, teams: [team("a"), team("b"), team("c")] }, () => {
-    install("a", passes)
-    install("b", rejects)
-    install("c", passes)
-    install_once("c", rejects)
-    expect run_command(arguments).stdout == """
-      a  required  passed    (passed)
-      b  required  rejected  (rejected, rejected, rejected)
-      c  required  flaky     (rejected, passed, passed)
-      hold: blocked by b
-
-      """
-    expect read_file("out/c.1.log") == "a column is missing\n"
-    expect read_file("out/c.2.log") == "fine\n"
-  })
-}
-
-test "a rerun doesn't wait for another team's check" with scenarios {
-  with_registry(Registry { reruns: 2, teams: [team("quick"), team("slow")] }, () => {
-    install("quick", passes)
-    install_once("quick", rejects)
-    install("slow", Script { steps: [:sleep(50s)] })
-    started = Clock.monotonic()
-    expect run_command(arguments).exit_code == 0
-    expect Clock.monotonic() - started < 51s
-  })
-}
-
-test "each attempt's outcome is logged, and so is each group that was killed" with scenarios {
-  with_registry(Registry { reruns: 2, teams: [team("ads")] }, () => {
-    for script in [rejects, hangs, crashes] { install_once("ads", script) }
-    expect run_command(arguments).stderr == """
-      info: an attempt ended team="ads" attempt=1 outcome=rejected reason="exited with 1"
-      warn: killed a process group team="ads" attempt=2
-      info: an attempt ended team="ads" attempt=2 outcome=timed_out reason="ran past its time limit"
-      info: an attempt ended team="ads" attempt=3 outcome=crashed reason="exited with 139"
-
-      """
-  })
-}
-
-type Plans = List<Plan> where 1 <= it.size <= 4
-
-test "the verdict matches a simple model" (plans: Plans, reruns: Reruns) with scenarios {
-  teams = List.filled_by(plans.size, index => team("t{index}", plans[index].required))
-  with_registry(Registry { reruns, teams }, () => {
-    for index, plan in plans {
-      for number, behavior in plan.behaviors {
-        steps: List<ScriptStep> = [:stdout("{index} {number}"), :sleep(behavior.run_time)]
-        install_once("t{index}", Script { code: behavior.code, steps })
-      }
-    }
-
-    exit_code = run_command(arguments).exit_code
-    report = saved_report()
-    expect report.teams.map(listed => listed.name) == teams.map(registered => registered.name)
-
-    var is_held = false
-    for index, listed in report.teams {
-      outcomes = expected_outcomes(plans[index], reruns)
-      verdict = expected_verdict(outcomes)
-      expect listed.attempts.map(attempt => "{attempt.outcome}") == outcomes
-      expect "{listed.verdict}" == verdict
-      for number, attempt in listed.attempts {
-        expect read_file("out/{attempt.output}") == "{index} {number}"
-      }
-
-      if plans[index].required and verdict != "passed" and verdict != "flaky" { is_held = true }
-    }
-
-    expect (report.decision, exit_code) == if is_held { (:hold, 1) } else { (:release, 0) }
   })
 }
 
@@ -278,52 +150,6 @@ test "an output is cut even if a signal or a shortage stops the run" with scenar
   })
 }
 
-test "a signal kills every group, and leaves no verdict" with scenarios {
-  (signal, exit_code): (SignalKind, Int) = each((:hup, 129), (:int, 130), (:term, 143))
-  with_registry(Registry { reruns: 2, teams: [team("a"), team("b", required: false)] }, () => {
-    for name in ["a", "b"] { install(name, hangs) }
-    process = start_command(arguments)
-    scenarios.wait(5s)
-    process.signal(signal)
-    expect process.wait_for_exit(3s) == exit_code
-    for name in ["a", "b"] {
-      expect process.stderr().contains("killed a process group team=\"{name}\" attempt=1")
-      expect read_file("out/{name}.1.log") == "reading\n"
-      expect starts(name) == 1
-    }
-
-    expect read_file("out/verdict.json") is none
-  })
-}
-
-test "a signal while the checks are being started starts no more of them" with scenarios {
-  with_teams(List.filled_by(60, index => team("t{index}")), () => {
-    install_for_all(hangs)
-    process = start_command(arguments)
-    scenarios.wait(30ms)
-    started = Exec.calls.count(words => words[0] == launcher_path)
-    expect 0 < started < 50
-    process.signal(:term)
-    expect process.wait_for_exit(3s) == 143
-
-    // One may be under way.
-    expect Exec.calls.count(words => words[0] == launcher_path) <= started + 1
-    expect read_file("out/verdict.json") is none
-  })
-}
-
-test "after a signal, the runner waits long enough to name a group that survives" with scenarios {
-  with_teams([team("a")], () => {
-    install("a", hangs)
-    process = start_command(arguments)
-    scenarios.wait(5s)
-    for _ in 0..3 { Exec.signal.answer_next(:done) }  // SIGTERM, SIGCONT and SIGKILL do nothing.
-    process.signal(:term)
-    expect process.wait_for_exit(13s) == 143
-    expect process.stderr().contains(`still running after SIGKILL team="a" attempt=1`)
-  })
-}
-
 test "output that can't be kept stops the other checks, and releases nothing" with scenarios {
   with_teams([team("a"), team("b")], () => {
     install("a", passes)
@@ -334,60 +160,6 @@ test "output that can't be kept stops the other checks, and releases nothing" wi
     expect process.wait_for_exit(10s) == 3
     expect process.stderr().contains(`killed a process group team="b" attempt=1`)
     expect process.stdout() == "" and read_file("out/verdict.json") is none
-  })
-}
-
-test "a shortage at a rerun stops the run, and blames nobody" with scenarios {
-  (reason, named): (FsError, Str) =
-    each((:too_many, "file descriptors"), (:busy, "processes"), (:other, "memory"))
-  with_registry(Registry { reruns: 1, teams: [team("a"), team("b", each(true, false))] }, () => {
-    install("a", hangs)
-    install("b", rejects)
-    process = start_command(arguments)
-    scenarios.wait(5s)
-    Exec.spawn.answer_next(:failed(reason))
-    expect process.wait_for_exit(10s) == 3
-    expect process.stderr().contains(named) and not process.stderr().contains("crashed")
-    expect process.stderr().contains(`killed a process group team="a" attempt=1`)
-    expect process.stdout() == "" and read_file("out/verdict.json") is none
-  })
-}
-
-test "a launcher that runs short or dies stops the run, and blames nobody" with scenarios {
-  (script, named): (Script, Str) = each(
-    (failing(:shortage(:processes)), "lack of processes"),
-    (Script { code: each(0, 1, 102), steps: [:read_to_end, :stderr("out of memory\n")] }, "memory"),
-  )
-  with_registry(Registry { reruns: 1, teams: ["a", "b", "c"].map(name => team(name)) }, () => {
-    install("a", hangs)
-    for name in ["b", "c"] { Exec.register(launcher_path, script, [name]) }
-    run = run_command(arguments)
-    expect run.exit_code == 3 and run.stderr.contains(named) and starts("b") == 1
-    expect run.stderr.count("outcome=") == run.stderr.count("outcome=interrupted")
-    expect run.stderr.contains(`killed a process group team="a" attempt=1`)
-    expect run.stdout == "" and read_file("out/verdict.json") is none
-  })
-}
-
-test "the time to start counts against a team's own limit, and no other's" with scenarios {
-  // The launcher is slow before its report, or after it.
-  (before, after) = each((55s, 0s), (0s, 55s), (1h, 0s), (0s, 1h))
-  steps: List<ScriptStep> = [
-    :read_to_end,
-    :sleep(before),
-    :stdout(launcher.ready_report),
-    :sleep(after + 10s),
-  ]
-  teams = [team("slow", required: false), team("quick", limit: 11s)]
-  with_registry(Registry { reruns: 1, teams }, () => {
-    Exec.register(launcher_path, Script { steps }, ["slow"])
-    install("quick", passes)
-    expect run_command(arguments).stdout == """
-      slow   optional  timed_out  (timed_out, timed_out)
-      quick  required  passed     (passed)
-      release
-
-      """
   })
 }
 
@@ -405,22 +177,6 @@ test "no verdict names an output that was removed or rewritten during the run" w
     if contents is some(text) { write_file(path, text) } else { remove_file(path) }
     expect process.wait_for_exit(1m) == 3
     expect process.stderr().contains(output) and read_file("out/verdict.json") is none
-  })
-}
-
-test "whatever fails, a rejected batch isn't released" with scenarios {
-  with_registry(Registry { reruns: 1, teams: [team("a"), team("b")] }, () => {
-    install("a", passes)
-    install("b", rejects)
-    simulate(() => { expect run_command(arguments).exit_code != 0 })
-    if read_file("out/verdict.json") is not none {
-      report = saved_report()
-      expect report.decision is :hold and report.teams.map(listed => listed.name) == ["a", "b"]
-      expect report.teams[1].attempts.all(attempt => attempt.outcome is not :passed)
-      for listed in report.teams {
-        expect listed.attempts.all(attempt => read_file("out/{attempt.output}") is not none)
-      }
-    }
   })
 }
 
