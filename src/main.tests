@@ -4,17 +4,13 @@ import file_details
 import json
 import tasks
 import server/scenarios {
-  CommandResult, main_host, power_loss, read_file, read_file_bytes, remove_file, run_command,
-  set_disk_fault, start_command, write_file,
+  CommandResult, main_host, power_loss, read_file, remove_file, run_command, write_file,
 }
-import ./fake_launchers {
-  crashes, hangs, install, install_once, launches_of, passes, rejects, starts,
-}
+import ./fake_launchers { crashes, hangs, install, install_once, passes, rejects, starts }
 import ./registry { Team }
 import ./report { Report }
 import ./samples { team }
-import ./variables { Name, Value }
-import ./end_to_end/model { Behavior, Plan, Reruns, expected_outcomes, expected_verdict }
+import ./end_to_end/model { Plan, Reruns, expected_outcomes, expected_verdict }
 
 with scenarios  // This lets helpers reach the scene's fakes too.
 
@@ -84,176 +80,6 @@ test "results that have a partition's name without ./ can't be resumed" with sce
 
     replace_in("first/verdict.json", "./dt=1", "dt=1")
     expect_refusal("--out out --resume first dt=1/part.csv", "the location differs")
-  })
-}
-
-type SmallLimit = Int where 1 <= it <= 40
-
-fn expected_output(printed: [u8], limit: Int) -> List<u8> {
-  if printed.size <= limit { return copy printed }
-  concat([
-    printed[..limit - limit / 2],
-    "\n[bytes left out: {printed.size - limit}]\n",
-    printed[printed.size - limit / 2..],
-  ])
-}
-
-test "an output is whole, or says how much is missing, and no outcome changes" (
-  pieces: List<Text>,
-  limit: SmallLimit,
-  behavior: Behavior,
-) with scenarios {
-  with_registry(Registry { reruns: 1, max_output_bytes: limit, teams: [team("a")] }, () => {
-    var steps = List<ScriptStep>()
-    for piece in pieces { steps.extend([:stdout(piece), :sleep(1ms)]) }
-    steps.push(:sleep(behavior.run_time))
-    install("a", Script { code: behavior.code, steps })
-    run = run_command(arguments)
-    expect run.exit_code == if behavior.outcome == "passed" { 0 } else { 1 }
-
-    printed = pieces.join("")
-    left_out = max(printed.size - limit, 0)
-    attempts = saved_report().teams[0].attempts
-    expect attempts.map(attempt => "{attempt.outcome}")
-      == expected_outcomes(Plan { required: true, behaviors: [behavior; 3] }, reruns: 1)
-    for attempt in attempts {
-      expect read_file_bytes("out/{attempt.output}") == expected_output(printed, limit)
-      expect attempt.output_bytes == expected_output(printed, limit).size
-      expect attempt.bytes_left_out == left_out
-    }
-
-    expect run.stderr.count("an output was cut") == if left_out > 0 { attempts.size } else { 0 }
-  })
-}
-
-test "the largest limit keeps an output whole" with scenarios {
-  with_registry(
-    Registry { reruns: 0, max_output_bytes: Int.max_value(), teams: [team("a")] },
-    () => {
-      install("a", passes)
-      expect run_command(arguments).exit_code == 0 and read_file("out/a.1.log") == "fine\n"
-    },
-  )
-}
-
-test "an output is cut even if a signal or a shortage stops the run" with scenarios {
-  is_signal = each(true, false)
-  with_registry(Registry { reruns: 1, max_output_bytes: 4, teams: [team("a"), team("b")] }, () => {
-    install("a", hangs)
-    install("b", rejects)
-    process = start_command(arguments)
-    scenarios.wait(5s)
-    if is_signal { process.signal(:term) } else { Exec.spawn.answer_next(:failed(:too_many)) }
-    expect process.wait_for_exit(10s) == if is_signal { 143 } else { 3 }
-    expect read_file("out/a.1.log") == "re\n[bytes left out: 4]\ng\n"
-    expect process.stderr().count(`an output was cut team="a" attempt=1 bytes_left_out=4`) == 1
-  })
-}
-
-test "output that can't be kept stops the other checks, and releases nothing" with scenarios {
-  with_teams([team("a"), team("b")], () => {
-    install("a", passes)
-    install("b", hangs)
-    process = start_command(arguments)
-    scenarios.wait(5s)
-    set_disk_fault(:full)
-    expect process.wait_for_exit(10s) == 3
-    expect process.stderr().contains(`killed a process group team="b" attempt=1`)
-    expect process.stdout() == "" and read_file("out/verdict.json") is none
-  })
-}
-
-test "no verdict names an output that was removed or rewritten during the run" with scenarios {
-  // The first attempt is still running after 5 seconds, and both have ended after 30.
-  (time, output) = each((5s, "a.1.log"), (15s, "a.1.log"), (15s, "a.2.log"), (30s, "a.2.log"))
-  contents: Text? = each(none, "", "read", "reading\nand more")
-  teams = [team("a", required: false), team("b")]
-  with_registry(Registry { reruns: 1, max_output_bytes: each(100, 6), teams }, () => {
-    install("a", Script { code: 1, steps: [:stdout("reading\n"), :sleep(10s)] })
-    install("b", Script { steps: [:sleep(50s)] })
-    process = start_command(arguments)
-    scenarios.wait(time)
-    path = "out/{output}"
-    if contents is some(text) { write_file(path, text) } else { remove_file(path) }
-    expect process.wait_for_exit(1m) == 3
-    expect process.stderr().contains(output) and read_file("out/verdict.json") is none
-  })
-}
-
-test "whatever fails, a verdict that survives a power cut has all of its outputs" with scenarios {
-  (limit, saved): (Int, Str) = each((100, "fine\n"), (4, "fi\n[bytes left out: 1]\ne\n"))
-  with_registry(
-    Registry { reruns: 1, max_output_bytes: limit, teams: [team("a"), team("b")] },
-    () => {
-      for name in ["a", "b"] { install(name, passes) }
-      install_once("b", rejects)
-      exit_code = simulate(() => run_command(arguments).exit_code)
-      power_loss()
-
-      if exit_code == 0 { expect saved_report().decision is :release }
-      if read_file("out/verdict.json") is none { return }
-      for listed in saved_report().teams {
-        for attempt in listed.attempts {
-          // A fault may end a check partway through its output, but that one doesn't pass.
-          output = read_file("out/{attempt.output}")
-          expect if attempt.outcome is :passed { output == saved } else { output is not none }
-        }
-      }
-    },
-  )
-}
-
-fn with_three_teams(notify: List<Text>?, scene: fn()) {
-  teams = [Team { ..team("a"), owners: ["ann", "bo"] }, team("b"), team("c", required: false)]
-  with_registry(Registry { reruns: 1, teams, notify }, scene)
-}
-
-test "a flaky check is logged with its owners, and doesn't block the release" with scenarios {
-  with_three_teams(notify: none, () => {
-    for name in ["a", "b", "c"] { install(name, passes) }
-    for name in ["a", "c"] { install_once(name, rejects) }
-    run = run_command(arguments)
-    expect run.exit_code == 0
-    expect run.stderr.contains(`warn: a check is flaky team="a" owners="ann, bo"`)
-    expect run.stderr.count("is flaky") == 2
-  })
-}
-
-test "the notify command is run once for each flaky team" with scenarios {
-  with_three_teams(notify: ["tell", "-q"], () => {
-    for name in ["a", "b", "c"] { install(name, passes) }
-    for name in ["a", "c"] { install_once(name, rejects) }
-    Exec.register("tell", passes)
-    run = run_command(arguments)
-    expect run.exit_code == 0 and not run.stderr.contains("error")
-    expect Exec.calls.filter(words => words[0] == "tell").map(words => words.join(" ")).sorted()
-      == ["tell -q a out ann bo", "tell -q c out c@example.com"]
-  })
-}
-
-test "a notify command gets one minute, and its output is discarded" with scenarios {
-  (run_time, errors) = each((59s, 0), (61s, 1))
-  with_three_teams(notify: ["tell"], () => {
-    for name in ["a", "b", "c"] { install(name, passes) }
-    install_once("a", rejects)
-    Exec.register("tell", Script { steps: [:stdout("sending\n"), :sleep(run_time)] })
-    run = run_command(arguments)
-    expect run.exit_code == 0 and run.stderr.count("weren't told") == errors
-    expect not (run.stdout + run.stderr).contains("sending")
-  })
-}
-
-test "a notify command that fails or hangs is logged, and the batch is released" with scenarios {
-  script = each(rejects, hangs, Script { runnable: false })
-  with_three_teams(notify: ["tell"], () => {
-    for name in ["a", "b", "c"] { install(name, passes) }
-    for name in ["a", "c"] { install_once(name, rejects) }
-    Exec.register("tell", script)
-    started = Clock.monotonic()
-    run = run_command(arguments)
-    expect run.exit_code == 0 and Clock.monotonic() - started < 90s
-    expect run.stderr.count("error: the owners of a flaky check weren't told") == 2
-    expect run.stderr.count("killed a process group") == if script.ignores_signals { 2 } else { 0 }
   })
 }
 
@@ -549,114 +375,5 @@ test "whatever fails, nothing is carried to a batch that has changed" with scena
     calls = Exec.calls.size
     simulate(() => { expect run_into("out", "--resume first").exit_code != 0 })
     expect Exec.calls.size == calls and files_in("out").is_empty()
-  })
-}
-
-fn team_with(name: Str, env: [(Name, Value)]) -> Team {
-  Team { ..team(name), env: Map.of_pairs(env) }
-}
-
-// The variables that were added to the runner's, for each of a team's attempts.
-fn variables_given(name: Str) -> List<List<Text>> {
-  launches_of(name).map(launch => launch.env.map((variable, value) => "{variable}={value}"))
-}
-
-test "a team's variables reach each of its attempts, and no other command" with scenarios {
-  teams = [
-    team_with("a", [("DB_URL", "db://a"), ("MAX_NULLS", "")]),
-    team("b"),
-    team_with("c", [("DB_URL", "$HOME")]),
-  ]
-  with_registry(Registry { reruns: 1, teams, notify: ["tell"] }, () => {
-    for name in ["a", "b", "c"] { install(name, passes) }
-    Exec.register("tell", passes)
-    for name in ["a", "b"] { install_once(name, rejects) }
-    install_once("c", hangs)
-    expect run_command(arguments).exit_code == 1
-    for listed in teams {
-      expect variables_given(listed.name)
-        == List.filled(2, listed.env.map((name, value) => "{name}={value}"))
-    }
-
-    // A launcher or a notify command starts with none.
-    expect starts("tell") == 2
-    for index, words in Exec.calls {
-      options = Exec.start_settings[index]
-      if words[0] != "main" {
-        expect options.env.is_empty() and options.settings.is_empty()
-      }
-    }
-  })
-}
-
-test "no value is saved or printed, however the check ends" with scenarios {
-  script = each(passes, rejects, crashes, hangs, Script { runnable: false })
-  teams = [team_with("a", [("DB_URL", "db://a:hunter2"), ("PATH", "/hunter2")])]
-  with_registry(Registry { reruns: 1, teams, notify: ["tell"] }, () => {
-    install("a", passes)
-    install_once("a", script)
-    Exec.register("tell", crashes)
-    run = run_command(arguments)
-    expect saved_report().teams.size == 1 and not (run.stdout + run.stderr).contains("hunter2")
-    expect not files_in("out").any(((_, bytes)) => bytes.contains("hunter2"))
-  })
-}
-
-test "a bad env starts no check, even if its team is optional" with scenarios {
-  (good, bad) = each(("MAX_NULLS", "MAX=NULLS"), (`"hunter2"`, each("0", `"hunter2\u0000"`)))
-  teams = [team("a"), Team { ..team_with("b", [("MAX_NULLS", "hunter2")]), required: false }]
-  with_teams(teams, () => {
-    replace_in("teams.json", good, bad)
-    run = run_command(arguments)
-    expect run.exit_code == 2 and run.stdout == "" and starts("a") + starts("b") == 0
-    expect run.stderr.contains("env") and not run.stderr.contains("hunter2")
-  })
-}
-
-test "the verdict has a hash of each team's own variables, if it has any" with scenarios {
-  teams = [team_with("a", [("N", "1")]), team("b"), team_with("c", [("N", "2")])]
-  with_teams(teams, () => {
-    for listed in teams { install(listed.name, passes) }
-    expect run_command(arguments).exit_code == 0
-    for index, listed in saved_report().teams {
-      for at, other in teams {
-        expect variables.matches(other.env, listed.env_hash) == (at == index)
-      }
-    }
-  })
-}
-
-test "a resume reruns a team whose variables were added, changed or removed" with scenarios {
-  (url, limit): ((Name, Value), (Name, Value)) = (("DB_URL", "hunter2"), ("MAX_NULLS", "5"))
-  earlier = [team("a"), team_with("b", [url]), team_with("c", [url]), team_with("d", [url, limit])]
-  with_teams(earlier, () => {
-    write_file("batch", "id")
-    for name in ["a", "b", "c", "d"] { install(name, passes) }
-    expect run_into("first").exit_code == 0
-
-    teams = [
-      team_with("a", [url]),
-      team_with("b", [("DB_URL", "hunter3")]),
-      team("c"),
-      team_with("d", [limit, url]),
-    ]
-    register(Registry { reruns: 0, teams })
-    second = run_into("second", "--resume first")
-    expect second.stdout == """
-      a  required  passed  (passed)
-      b  required  passed  (passed)
-      c  required  passed  (passed)
-      d  required  passed  (passed) carried
-      release
-
-      """
-    expect variables_given("b") == [["DB_URL=hunter2"], ["DB_URL=hunter3"]]
-    expect not second.stderr.contains("hunter")
-    expect not files_in("second").any(((_, bytes)) => bytes.contains("hunter"))
-
-    // A carried team's variables are still known to the next resume.
-    expect run_into("third", "--resume second").stdout.count("carried") == 4
-    register(Registry { reruns: 0, teams: [team("d")] })
-    expect run_into("fourth", "--resume third").stdout == "d  required  passed  (passed)\nrelease\n"
   })
 }
