@@ -2,7 +2,7 @@
 // check plays a script. Only this file can name main, so it's the one that starts each scene.
 import json
 import server/scenarios { CommandResult, main_host, read_file, run_command, write_file }
-import ./registry { Team }
+import ./registry { Registry, Team }
 import ./report { Report }
 
 with scenarios  // This lets helpers reach the scene's fakes too.
@@ -56,8 +56,8 @@ pub fn expect_refusal(words: Str, reason: Str) {
 // Every name below the working folder, with its bytes if it's a file.
 fn all_but_top_folders() -> List<(Text, List<u8>)> {
   main_host().run_function(() => {
-    io
-      .walk(".", _ => true)
+    entries = io.walk(".", _ => true)
+    entries
       .filter(entry => entry.stat.kind is not :folder or entry.name.has('/'))
       .map(entry => (entry.name, if entry.stat.kind is :file { io.read(entry.path) } else { [] }))
   })

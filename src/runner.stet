@@ -13,17 +13,12 @@ import ./outputs { Output }
 import ./registry { OutputLimit }
 import ./results { Results }
 import ./shortages { Shortage }
+import ./signals { Interrupted }
 import ./verdicts { Attempt, earns_rerun }
 
 // An attempt that hasn't ended. The runner copies its output to the file. If the check wrote there
 // itself, a script's `> /dev/stderr` would truncate it.
 type Running { output: Output, started: MonotonicTime, progress: Progress = :loading }
-
-pub data Interrupted {}
-
-pub Interrupted is Shown {
-  fn text(self) -> LogLine { "the run was stopped" }
-}
 
 // A team is known by its position in `runs`.
 type Runner {
