@@ -4,11 +4,11 @@ import io
 import logging
 import tasks
 import ./batches { Batch, Identity }
-import ./gate { TeamRun }
-import ./plans
+import ./plans { TeamPlan }
 import ./registry { Team }
 import ./results { Results }
 import ./saved_runs { SavedRun }
+import ./verdicts { verdict_of }
 
 const piece_bytes = 1 << 16
 
@@ -40,8 +40,8 @@ pub fn EarlierResults.open(
   saved = saved_runs.parse(folder.read("verdict.json"))
   planned = plans.preview(teams, batch, saved, given.text())
   earlier = EarlierResults { name: given.text(), folder, saved }
-  for run in planned {
-    for (name, size) in run.outputs() { _ = earlier.open_output(name, size) }
+  for plan in planned {
+    for (name, size) in plan.carried_outputs() { _ = earlier.open_output(name, size) }
   }
 
   earlier
@@ -53,21 +53,22 @@ pub fn EarlierResults.carry_over(
   teams: [Team],
   batch: Identity,
   results: Results,
-) -> List<TeamRun> {
+) -> List<TeamPlan> {
   planned = plans.plan(teams, batch, @saved, @name)
-  carried = planned.filter(run => run.is_carried())
-  for run in carried {
-    @copy_outputs(run, results) catch LostOutput(lost) {
+  for plan in planned {
+    @copy_outputs(plan, results) catch LostOutput(lost) {
       // This is a refusal too, so it leaves nothing behind.
-      results.remove_outputs(carried.flat_map(each => each.outputs()).map(((name, _)) => name))
+      outputs = planned.flat_map(each => each.carried_outputs())
+      results.remove_outputs(outputs.map(((name, _)) => name))
       fail lost
     }
   }
 
-  for run in carried {
+  for plan in planned {
+    carried = plan.carried else continue
     logging.info("a team was carried", [
-      ("team", "{run.team.name}"),
-      ("verdict", "{run.verdict()}"),
+      ("team", "{plan.team.name}"),
+      ("verdict", "{verdict_of(carried.attempts)}"),
       ("from", "{@name}"),
     ])
   }
@@ -86,9 +87,9 @@ fn EarlierResults.open_output(self, name: Str, size: Int) -> io.File {
   }
 }
 
-fn EarlierResults.copy_outputs(self, run: TeamRun, results: Results) {
-  for index, (name, size) in run.outputs() {
-    copy_bytes(@open_output(name, size), size, results.create_output(run.team.name, index + 1))
+fn EarlierResults.copy_outputs(self, plan: TeamPlan, results: Results) {
+  for index, (name, size) in plan.carried_outputs() {
+    copy_bytes(@open_output(name, size), size, results.create_output(plan.team.name, index + 1))
   }
 }
 

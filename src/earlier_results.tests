@@ -1,4 +1,5 @@
 import system { FakeDisk, FakeLog }
+import ./gate { TeamRun }
 import ./samples
 import ./verdicts { Attempt }
 
@@ -15,7 +16,7 @@ fn earlier_with(output: [u8]) -> EarlierResults {
     Attempt { ending: :exited(code), group: :exited, duration: 1s, output_bytes: output.size }
   })
 
-  saved = SavedRun { batch, runs: [TeamRun { team: ads, attempts }] }
+  saved = SavedRun { batch, runs: [TeamRun { team: ads, attempts, env_hash: none }] }
   EarlierResults { name: "first", folder: io.Folder.open_to_read("first"), saved }
 }
 

@@ -10,8 +10,9 @@ pub data TeamRun {
   carried_from: Text? = none,  // The folder of the run being resumed, if the attempts are from it.
   earlier_verdict: Verdict? = none,  // The team's verdict in that run, even if it isn't carried.
 
-  // This is saved in place of `team.env`, which is empty in a run that was read back.
-  env_hash: Text? = none,
+  // This is saved in place of `team.env`, which is empty in a run that was read back. It's none if
+  // the team has no variables.
+  env_hash: Text?,
 }
 
 pub type Decision = release | hold
@@ -26,11 +27,8 @@ pub fn TeamRun.verdict(self) -> Verdict {
 pub fn TeamRun.is_carried(self) -> Bool { @carried_from is not none }
 
 // The name and the size of each attempt's saved output.
-pub fn TeamRun.outputs(self) -> List<(Text, Int)> {
-  List.filled_by(
-    @attempts.size,
-    at => (output_name(@team.name, at + 1), @attempts[at].output_bytes),
-  )
+pub fn outputs_of(team: Team, attempts: [Attempt]) -> List<(Text, Int)> {
+  List.filled_by(attempts.size, at => (output_name(team.name, at + 1), attempts[at].output_bytes))
 }
 
 pub fn TeamRun.blocks_release(self) -> Bool { @team.required and not @verdict().accepts_batch }

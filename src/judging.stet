@@ -1,19 +1,16 @@
 // The course of a run, from reading the batch to printing the summary.
 import io
-import tasks
 import ./batches { Batch }
 import ./digests
 import ./earlier_results { EarlierResults }
-import ./gate { Decision, TeamRun }
+import ./gate { Decision }
 import ./log_queue
 import ./notices
-import ./plans
+import ./plans { TeamPlan }
 import ./registry { Registry }
 import ./report { Report }
 import ./results { Results }
 import ./runner
-import ./signals { Interrupted }
-import ./variables
 import ./verdicts { always_answered, ever_passed }
 
 pub fn judge(
@@ -66,7 +63,7 @@ fn check_and_decide(
           earlier is some(resumed)
             and resumed.saved.batch == batch.identity()
             and batch.identity().is_known()
-            and plans.is_planned_from(run, resumed.saved.runs)
+            and plans.has_earned(run.team, run.attempts, resumed.saved.runs)
         }
     }
   }
@@ -78,7 +75,7 @@ fn check_and_decide(
 
   // No team is run or carried without the hash that the next resume will compare.
   claim before runner.run_checks(given, _, _, _, _) {
-    any with_env_hashes(_) returned made { made == given }
+    any plans.begin_runs(_) returned made { made == given }
   }
 
   // What's saved is the report of this run.
@@ -111,23 +108,23 @@ fn check_and_decide(
   planned = if earlier is some(resumed) {
     resumed.carry_over(registered.teams, batch.identity(), results)
   } else {
-    registered.teams.map(team => TeamRun { team })
+    registered.teams.map(team => TeamPlan { team })
   }
 
-  hashed = with_env_hashes(planned)
-  prove hashed.size == registered.teams.size
-  prove every index, run in hashed { run.team == registered.teams[index] }
-  prove every run in hashed {
+  begun = plans.begin_runs(planned)
+  prove begun.size == registered.teams.size
+  prove every index, run in begun { run.team == registered.teams[index] }
+  prove every run in begun {
     if run.is_carried() {
-      earlier is some(resumed) and plans.is_planned_from(run, resumed.saved.runs)
+      earlier is some(resumed) and plans.has_earned(run.team, run.attempts, resumed.saved.runs)
     }
   }
 
   runs = runner.run_checks(
-    hashed, registered.reruns, registered.max_output_bytes, batch.location, results,
+    begun, registered.reruns, registered.max_output_bytes, batch.location, results,
   )
   prove every index, run in runs {
-    if run.is_carried() { run == hashed[index] }
+    if run.is_carried() { run == begun[index] }
   }
 
   report = Report(batch.identity(), runs)
@@ -137,28 +134,4 @@ fn check_and_decide(
   log_queue.flush()  // The summary comes last, if both streams go to one place.
   io.write_stdout(report.summary())
   report.decision
-}
-
-fn with_env_hashes(planned: [TeamRun]) -> List<TeamRun> {
-  // Each team gets the hash of its own variables, and nothing else changes.
-  claim if succeeds {
-    result.size == planned.size
-      and every index, run in result { run == TeamRun { ..planned[index], env_hash: run.env_hash } }
-  }
-
-  claim if succeeds {
-    every run in result {
-      any variables.hash(given) returned made { given == run.team.env and made == run.env_hash }
-    }
-  }
-
-  var hashed = List<TeamRun>()
-  for run in planned {
-    hashed.push(TeamRun { ..run, env_hash: variables.hash(run.team.env) })
-
-    // A hash takes some milliseconds, and a signal is only noticed in a wait.
-    if not run.team.env.is_empty() and not tasks.yield_now() { fail Interrupted {} }
-  }
-
-  hashed
 }

@@ -5,7 +5,7 @@ import ./verdicts { Ending }
 const batch = Identity { location: "batch", digest: "file:00" }
 const ads = samples.team("ads")
 
-fn plan_one(team: Team, before: TeamRun) -> TeamRun {
+fn plan_one(team: Team, before: TeamRun) -> TeamPlan {
   plan([team], batch, SavedRun { batch, runs: [before] }, "first")[0]
 }
 
@@ -19,10 +19,10 @@ test "a team is carried if it accepted the batch, or is optional today" {
   )
   before = ran(Team { ..ads, required: each(true, false) }, endings)
   team = Team { ..ads, owners: ["bo"], required: each(true, false) }
-  afresh = TeamRun { team, earlier_verdict: before.verdict() }
+  afresh = TeamPlan { team, earlier_verdict: before.verdict() }
   expect plan_one(team, before)
     == if has_accepted or not team.required {
-      TeamRun { ..afresh, attempts: before.attempts, carried_from: "first" }
+      TeamPlan { ..afresh, carried: Carried { from: "first", attempts: before.attempts } }
     } else {
       afresh
     }
@@ -34,7 +34,7 @@ test "a team whose command or time limit has changed runs again, even if it's op
     Team { ..ads, timeout_seconds: 1m + each(1ms, -1ms) },
   )
   team = Team { ..changed, required: each(true, false) }
-  expect plan_one(team, ran(ads, [:exited(0)])) == TeamRun { team, earlier_verdict: :passed }
+  expect plan_one(team, ran(ads, [:exited(0)])) == TeamPlan { team, earlier_verdict: :passed }
 }
 
 test "a team is only carried with the same variables, even if it's optional" {
@@ -42,22 +42,22 @@ test "a team is only carried with the same variables, even if it's optional" {
   (earlier, today) = (each(0..3), each(0..3))
   before = TeamRun { ..ran(ads, [:exited(0)]), env_hash: variables.hash(envs[earlier]) }
   team = Team { ..ads, env: envs[today], required: each(true, false) }
-  expect plan_one(team, before).is_carried() == (today == earlier)
+  expect (plan_one(team, before).carried is not none) == (today == earlier)
 }
 
 test "teams are matched by name, and listed as they are today" {
   [a, b, c] = ["a", "b", "c"].map(name => samples.team(name)) else panic("there are three")
   earlier = SavedRun { batch, runs: [ran(a, [:exited(0)]), ran(b, [:exited(2)], :still_running)] }
   planned = plan([c, a], batch, earlier, "first")
-  expect planned.size == 2 and planned[0] == TeamRun { team: c }
-  expect planned[1].team == a and planned[1].is_carried()
+  expect planned.size == 2 and planned[0] == TeamPlan { team: c }
+  expect planned[1].team == a and planned[1].carried is not none
 }
 
 test "a group that's still running only stops a resume if its team would run" {
   passed = ran(ads, [:exited(0)], :still_running)
   hung = ran(ads, [:timed_out], :still_running)
-  expect plan_one(ads, passed).is_carried()
-  expect plan_one(Team { ..ads, required: false }, hung).is_carried()
+  expect plan_one(ads, passed).carried is not none
+  expect plan_one(Team { ..ads, required: false }, hung).carried is not none
   expect plan_one(ads, hung) fails Refusal.still_running("ads")
   expect plan_one(Team { ..ads, command: ["other"] }, passed) fails Refusal.still_running("ads")
 

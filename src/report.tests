@@ -15,6 +15,7 @@ test "the saved verdict has each attempt, and names its output" {
         bytes_left_out: 17,
       },
     ],
+    env_hash: none,
   }
 
   expect Report(Identity { location: "batch-7", id: "v1" }, [run]).to_json() == """

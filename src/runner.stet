@@ -141,7 +141,9 @@ pub fn run_checks(
   }
 
   for run in runner.runs {
-    for (name, size) in run.outputs() { results.verify_output(name, size) }
+    for (name, size) in gate.outputs_of(run.team, run.attempts) {
+      results.verify_output(name, size)
+    }
   }
 
   runner.runs

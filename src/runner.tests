@@ -4,7 +4,7 @@ import io
 import system { FakeDisk, FakeLog }
 import ./fake_launchers { hangs, install_for_all, install_once }
 import ./registry { Registry }
-import ./samples { team }
+import ./samples { ran, team }
 
 with Exec, Scripts = FakeExec.new(),
   Net = FakeStreams.new(),
@@ -12,7 +12,7 @@ with Exec, Scripts = FakeExec.new(),
   Log = FakeLog.new()
 
 fn run_registry(registered: Registry) -> List<TeamRun> {
-  planned = registered.teams.map(listed => TeamRun { team: listed })
+  planned = registered.teams.map(listed => ran(listed, []))
   run_checks(
     planned,
     registered.reruns,
@@ -159,8 +159,8 @@ test "a long tail is written in pieces, since no check is watched during a write
 test "a carried team isn't run, though it has reruns left, and its outputs are still verified" {
   install_for_all(Script {})
   rejection = Attempt { ending: :exited(1), group: :exited, duration: 1s, output_bytes: 3 }
-  carried = TeamRun { team: team("old"), attempts: [rejection], carried_from: "first" }
-  planned: List<TeamRun> = [carried, TeamRun { team: team("new") }]
+  carried = TeamRun { ..ran(team("old"), []), attempts: [rejection], carried_from: "first" }
+  planned: List<TeamRun> = [carried, ran(team("new"), [])]
   results = Results.create("out")
   results.create_output("old", 1).add("no\n")
   runs = run_checks(planned, 5, 100, "batch", results)

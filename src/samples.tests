@@ -12,5 +12,5 @@ pub fn attempts(endings: [Ending], group: Group = :exited) -> List<Attempt> {
 }
 
 pub fn ran(listed: Team, endings: [Ending], group: Group = :exited) -> TeamRun {
-  TeamRun { team: listed, attempts: attempts(endings, group) }
+  TeamRun { team: listed, attempts: attempts(endings, group), env_hash: none }
 }
