@@ -60,8 +60,6 @@ None.
   ran short is logged as `interrupted`.
 
 ### How an attempt ends
-- Exit code 1 rejects even from a check that dies with it, as Python does at an exception. A signal,
-  or a program that's missing or can't be run, is a crash.
 - A check that reaches its time limit has timed out, whatever it then exits with. So has one whose
   exit the runner only sees after the limit, as when the runner was suspended. If that one had died
   by a signal, it has crashed.
@@ -96,17 +94,13 @@ None.
 - A verdict that's already saved stays, even one to release, if a signal then comes or the summary
   can't be printed. The exit code isn't 0.
 
-### The log and the notices
+### The log
 - Once the checks have been stopped at a signal, the log's reader gets 5 seconds, and lines that it
   hasn't taken by then are lost. Without a signal the runner waits for it, even to exit with 3.
 - A line that can't be written, because the reader has left or its disk is full, is lost. That
   changes neither the verdict nor the exit code.
 - Stet's runtime adds a line of its own when a process survives SIGKILL. If the log is full it drops
   that one, and says so later. The runner's line about the same group is kept.
-- A flaky check is logged with its owners. The log cuts a long list of them, and verdict.json has
-  them all.
-- A notify command gets one minute, and its standard output is discarded. If it fails, that's logged
-  and the decision stands.
 
 ### A resume
 - Locations are compared as the checks get them, so `batch`, `./batch` and `batch/` all differ.
